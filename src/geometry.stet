@@ -1,0 +1,57 @@
+// Points on a flat map, and the upright rectangles that cover them.
+
+// These ranges leave room to add a length to a coordinate, and to subtract any two results.
+pub const max_coordinate = 1_000_000_000_000_000_000
+pub type Coordinate = Int where -max_coordinate <= it <= max_coordinate
+pub type Length = Int where 0 <= it <= 2 * max_coordinate
+
+// Whole currency units.
+pub type Value = Int where it >= 0
+
+// All that a search needs to know about a site.
+pub data Point { x: Coordinate, y: Coordinate, value: Value }
+
+// The size of the rectangle that's being placed.
+pub data Shape { width: Length, height: Length }
+
+// An upright rectangle, which includes its edges.
+pub data Area { left: Int, bottom: Int, right: Int, top: Int }
+
+pub fn Area.has(self, x: Int, y: Int) -> Bool { @left <= x <= @right and @bottom <= y <= @top }
+
+// The smallest area that has all of this one and the point.
+pub fn Area.including(self, point: Point) -> Area {
+  Area {
+    left: min(@left, point.x),
+    bottom: min(@bottom, point.y),
+    right: max(@right, point.x),
+    top: max(@top, point.y),
+  }
+}
+
+pub fn Point.area(self) -> Area { Area { left: @x, bottom: @y, right: @x, top: @y } }
+
+// A search names each position of the rectangle by its top right corner.
+pub fn Shape.with_corner(self, right: Int, top: Int) -> Area {
+  Area { left: right - @width, bottom: top - @height, right, top }
+}
+
+// The corners at which the rectangle covers the point.
+pub fn Shape.corners_covering(self, point: Point) -> Area {
+  claim every right: Coordinate {
+    every top: Coordinate {
+      result.has(right, top) == @with_corner(right, top).has(point.x, point.y)
+    }
+  }
+
+  Area { left: point.x, bottom: point.y, right: point.x + @width, top: point.y + @height }
+}
+
+// A position of the rectangle, and the value that it covers there.
+pub data Placement { area: Area, total: Int }
+
+test "a rectangle includes its edges, and nothing beyond them" {
+  area = Shape { width: 3, height: 2 }.with_corner(10, 20)
+  expect area.has(7, 18) and area.has(10, 20)
+  expect not (area.has(6, 18) or area.has(7, 17) or area.has(11, 20) or area.has(10, 21))
+}
