@@ -1,0 +1,15 @@
+// Shares out the memory that the user allows.
+
+const min_memory = 64 * 1024
+pub type Memory = Int where it >= min_memory
+pub type Positive = Int where it >= 1
+pub type FanOut = Int where it >= 2
+
+pub data Budget {
+  block_bytes: Positive,  // What a spool holds before it writes to its file.
+  fan_out: FanOut,        // How many spools are written or merged side by side.
+}
+
+pub fn Budget.of(memory: Memory) -> Budget {
+  Budget { block_bytes: min(memory / 1024, 64 * 1024), fan_out: 32 }
+}
