@@ -8,8 +8,9 @@ pub type FanOut = Int where it >= 2
 pub data Budget {
   block_bytes: Positive,  // What a spool holds before it writes to its file.
   fan_out: FanOut,        // How many spools are written or merged side by side.
+  sort_bytes: Positive,   // What a sorter holds before it saves a run.
 }
 
 pub fn Budget.of(memory: Memory) -> Budget {
-  Budget { block_bytes: min(memory / 1024, 64 * 1024), fan_out: 32 }
+  Budget { block_bytes: min(memory / 1024, 64 * 1024), fan_out: 32, sort_bytes: memory / 8 }
 }

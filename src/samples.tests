@@ -3,13 +3,15 @@ import ./budget { Budget }
 import ./spool { Record, Scratch, Spool }
 
 // Limits so small that a handful of records reach every path that millions would.
-pub data TinyBudget { block_bytes: BlockBytes, fan_out: FanOut }
+pub data TinyBudget { block_bytes: ByteCount, fan_out: FanOut, sort_bytes: ByteCount }
 
-type BlockBytes = Int where 1 <= it <= 200
+type ByteCount = Int where 1 <= it <= 200
 type FanOut = Int where 2 <= it <= 4
 
 pub fn TinyBudget.scratch(self) -> Scratch {
-  Scratch { folder: ".", budget: Budget { block_bytes: @block_bytes, fan_out: @fan_out } }
+  budget = Budget { block_bytes: @block_bytes, fan_out: @fan_out, sort_bytes: @sort_bytes }
+
+  Scratch { folder: ".", budget }
 }
 
 pub fn spool_of<T: Record>(scratch: Scratch, records: [T]) -> Spool<T> {

@@ -1,0 +1,90 @@
+// A stable merge sort for more records than fit in memory.
+import ./spool { Record, Scratch, Spool }
+
+pub trait Sortable: Record + Owned {
+  is_before(self, other: Self) -> Bool
+
+  // Sorts stably in the order of `is_before`, by whatever means is fastest for the type.
+  sort_all(edit records: [Self])
+
+  // Roughly how many bytes the record takes in a List.
+  footprint(self) -> Int
+}
+
+Int is Sortable {
+  fn is_before(self, other: Int) -> Bool { self < other }
+  fn sort_all(edit records: [Int]) { records.sort_by_int(number => number) }
+  fn footprint(self) -> Int { 8 }
+}
+
+pub type Sorter<T> {
+  scratch: Scratch,
+  batch: List<T> = [],
+  batch_bytes: Int = 0,
+  runs: List<Spool<T>> = [],  // Each is sorted, and the oldest comes first.
+  batches_saved: Int = 0,
+}
+
+pub fn Sorter.new<T>(scratch: Scratch) -> Sorter<T> { Sorter { scratch } }
+
+pub fn Sorter.push<T: Sortable>(edit self, take record: T) {
+  @batch_bytes += record.footprint()
+  @batch.push(record)
+  if @batch_bytes >= @scratch.budget.sort_bytes { @save_batch() }
+}
+
+pub fn Sorter.finish<T: Sortable>(take self) -> Spool<T> {
+  if not @batch.is_empty() { @save_batch() }
+  while @runs.size > 1 { @merge_newest_runs() }
+  @runs.pop() else Spool<T>(@scratch)
+}
+
+fn Sorter.save_batch<T: Sortable>(edit self) {
+  T.sort_all(edit @batch)
+  var run = Spool<T>(@scratch)
+  for record in @batch { run.push(record) }
+  @runs.push(run)
+  @batch.clear()
+  @batch_bytes = 0
+
+  // Runs are merged as a counter's digits carry, so that few files are ever open.
+  @batches_saved += 1
+  var count = @batches_saved
+  while count % @scratch.budget.fan_out == 0 {
+    @merge_newest_runs()
+    count /= @scratch.budget.fan_out
+  }
+}
+
+fn Sorter.merge_newest_runs<T: Sortable>(edit self) {
+  newest = @runs.split_off(max(@runs.size - @scratch.budget.fan_out, 0))
+  var merged = Spool<T>(@scratch)
+  merge(newest, (_, record) => merged.push(record))
+  @runs.push(merged)
+}
+
+type Head<T> { record: T, source: Size }
+
+fn comes_first<T: Sortable>(a: Head<T>, b: Head<T>) -> Bool {
+  if a.source < b.source { not b.record.is_before(a.record) } else { a.record.is_before(b.record) }
+}
+
+// Visits the records of sorted spools in order, each with its spool's index.
+pub fn merge<T: Sortable, E>(spools: [Spool<T>], visit: fn(Size, T) fails E) {
+  var readers = List<spool.Reader<T>>(), heads = Heap<Head<T>>()
+  for source, each_spool in spools {
+    var reader = each_spool.reader()
+    if reader.next() is some(record) { heads.push(Head { record, source }, comes_first) }
+    readers.push(reader)
+  }
+
+  while heads.peek() is some(head) {
+    source = head.source
+    visit(source, head.record)
+    if readers[source].next() is some(record) {
+      _ = heads.replace_first(Head { record, source }, comes_first)
+    } else {
+      _ = heads.pop(comes_first)
+    }
+  }
+}
