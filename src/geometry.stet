@@ -1,4 +1,6 @@
 // Points on a flat map, and the upright rectangles that cover them.
+import ./sorter { Sortable }
+import ./spool { Record }
 
 // These ranges leave room to add a length to a coordinate, and to subtract any two results.
 pub const max_coordinate = 1_000_000_000_000_000_000
@@ -10,6 +12,23 @@ pub type Value = Int where it >= 0
 
 // All that a search needs to know about a site.
 pub data Point { x: Coordinate, y: Coordinate, value: Value }
+
+pub Point is Record {
+  fn put(self, edit out: List<u8>) {
+    for number in [Int(@x), Int(@y), Int(@value)] { out.put_le_i64(number) }
+  }
+
+  fn get(block: [u8], edit at: Int) -> Point {
+    Point { x: Int.get(block, edit at), y: Int.get(block, edit at), value: Int.get(block, edit at) }
+  }
+}
+
+// Points are sorted from the bottom up, in the order that a sweep meets them.
+pub Point is Sortable {
+  fn is_before(self, other: Point) -> Bool { @y < other.y }
+  fn sort_all(edit records: [Point]) { records.sort_by_int(point => point.y) }
+  fn footprint(self) -> Int { 24 }
+}
 
 // The size of the rectangle that's being placed.
 pub data Shape { width: Length, height: Length }

@@ -1,0 +1,40 @@
+// What SPEC.md asks for, worked out in the slow and obvious way. It shares only plain records with
+// the program.
+import ./geometry { Area, Placement, Point, Shape }
+
+// A small map, so that points often share a row, a column or a spot, and totals often tie.
+pub data SmallPoint { x: Near, y: Near, value: Little }
+pub data SmallShape { width: Little, height: Little }
+
+type Near = Int where -6 <= it <= 6
+type Little = Int where 0 <= it <= 5
+
+pub fn SmallPoint.point(self) -> Point { Point { x: @x, y: @y, value: @value } }
+pub fn SmallShape.shape(self) -> Shape { Shape { width: @width, height: @height } }
+
+pub fn is_inside(point: Point, area: Area) -> Bool {
+  not (point.x < area.left or point.x > area.right or point.y < area.bottom or point.y > area.top)
+}
+
+pub fn total_inside(points: [Point], area: Area) -> Int {
+  var total = 0
+  for point in points {
+    if is_inside(point, area) { total += point.value }
+  }
+
+  total
+}
+
+// Tries every position that touches the small map, from the bottom up and from left to right.
+pub fn best_placement(points: [Point], shape: Shape) -> Placement? {
+  var best: Placement? = none
+  for bottom in -6 - shape.height..=6 {
+    for left in -6 - shape.width..=6 {
+      area = Area { left, bottom, right: left + shape.width, top: bottom + shape.height }
+      total = total_inside(points, area)
+      if total > (best?.total else 0) { best = Placement { area, total } }
+    }
+  }
+
+  best
+}

@@ -1,0 +1,148 @@
+// Finds the exact best placement over a set of points, with a line that sweeps upward.
+//
+// A rectangle loses nothing by sliding left until a point is on its right edge. So that edge is
+// only tried at the points' own x coordinates, which are called columns.
+import ./geometry { Placement, Point, Shape }
+import ./peaks { Summary }
+import ./sorter { Sorter }
+import ./spool { Record, Scratch, Spool }
+
+// Collects the points, in any order.
+pub type Sweep { scratch: Scratch, shape: Shape, xs: Sorter<Int>, points: Sorter<Point> }
+
+pub fn Sweep.new(scratch: Scratch, shape: Shape) -> Sweep {
+  Sweep { scratch, shape, xs: Sorter<Int>(scratch), points: Sorter<Point>(scratch) }
+}
+
+pub fn Sweep.add(edit self, point: Point) {
+  @xs.push(point.x)
+  @points.push(point)
+}
+
+// Of several best placements, this is the lowest, and of those the leftmost. It's none if the
+// points have no value.
+pub fn Sweep.best(take self) -> Placement? {
+  Sweep { scratch, shape, xs, points } = take self
+  columns = without_repeats(scratch, xs.finish())
+  if columns.size == 0 { return none }
+  whole_map = Strip { after: Int.min_value(), columns, points: points.finish() }
+  levels = sweep_strip(scratch, shape, whole_map)
+
+  var best: Placement? = none
+  for level in levels.reader() {
+    if level.summary.peak > (best?.total else 0) {
+      area = shape.with_corner(level.summary.column, level.top)
+      best = Placement { area, total: level.summary.peak }
+    }
+  }
+
+  best
+}
+
+fn without_repeats(scratch: Scratch, sorted: Spool<Int>) -> Spool<Int> {
+  var distinct = Spool<Int>(scratch), previous: Int? = none
+  for number in sorted.reader() {
+    if previous != number { distinct.push(number) }
+    previous = number
+  }
+
+  distinct
+}
+
+// As the rectangle moves right, the value that it covers changes by `change` at `x`.
+data Step { x: Int, change: Int }
+
+fn steps_of(shape: Shape, point: Point) -> [Step; 2] {
+  corners = shape.corners_covering(point)
+  [
+    Step { x: corners.left, change: point.value },
+    Step { x: corners.right + 1, change: -point.value },
+  ]
+}
+
+// Some neighboring columns. A step belongs to the first column that isn't left of it.
+type Strip {
+  after: Int,            // The last column of the strip to the left.
+  columns: Spool<Int>,   // In rising order.
+  points: Spool<Point>,  // Those with a step in this strip, lowest first.
+}
+
+// Returns how the strip's summary changes as the rectangle moves up. Only its columns are held in
+// memory, however many points there are.
+fn sweep_strip(scratch: Scratch, shape: Shape, strip: Strip) -> Spool<Level> {
+  columns = strip.columns.reader().list()
+  var tree = peaks.Tree(columns), history = History(scratch, tree.summary())
+
+  // Points leave the rectangle in the order that they entered it.
+  var entering = strip.points.reader(), leaving = strip.points.reader()
+  var next_in = entering.next(), next_out = leaving.next()
+  while next_out is some(oldest) {
+    var point = oldest, top = shape.corners_covering(oldest).top + 1, sign = -1
+    if next_in is some(newest) and newest.y < top {
+      (point, top, sign) = (newest, newest.y, 1)
+      next_in = entering.next()
+    } else {
+      next_out = leaving.next()
+    }
+
+    for step in steps_of(shape, point) {
+      if column_index(strip.after, columns, step.x) is some(index) {
+        tree.add(index, sign * step.change)
+      }
+    }
+
+    history.note(top, tree.summary())
+  }
+
+  history.finish()
+}
+
+// Finds the first of the rising columns that isn't left of x, unless x is outside their strip.
+fn column_index(after: Int, columns: [Int], x: Int) -> Size? {
+  index = columns.partition_point(column => column < x)
+  if x > after and index < columns.size { index } else { none }
+}
+
+// A strip's summary while the rectangle's top edge is at `top`, or above it until the next level.
+data Level { top: Int, summary: Summary }
+
+// Saves a strip's levels. It keeps only the last summary at each height, since the earlier ones
+// have some of that height's changes missing, and only if that differs from the one below.
+type History { levels: Spool<Level>, saved: Summary, latest: Level }
+
+fn History.new(scratch: Scratch, empty: Summary) -> History {
+  History {
+    levels: Spool<Level>(scratch),
+    saved: empty,
+    latest: Level { top: Int.min_value(), summary: empty },
+  }
+}
+
+fn History.note(edit self, top: Int, summary: Summary) {
+  if top != @latest.top { @save_latest() }
+  @latest = Level { top, summary }
+}
+
+fn History.save_latest(edit self) {
+  if @latest.summary == @saved { return }
+  @levels.push(@latest)
+  @saved = @latest.summary
+}
+
+fn History.finish(take self) -> Spool<Level> {
+  @save_latest()
+  take @levels
+}
+
+Level is Record {
+  fn put(self, edit out: List<u8>) {
+    for number in [@top, @summary.sum, @summary.peak, @summary.column] { number.put(edit out) }
+  }
+
+  fn get(block: [u8], edit at: Int) -> Level {
+    top = Int.get(block, edit at)
+    sum = Int.get(block, edit at)
+    peak = Int.get(block, edit at)
+    Level { top, summary: Summary { sum, peak, column: Int.get(block, edit at) } }
+  }
+}
