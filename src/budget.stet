@@ -6,11 +6,17 @@ pub type Positive = Int where it >= 1
 pub type FanOut = Int where it >= 2
 
 pub data Budget {
-  block_bytes: Positive,  // What a spool holds before it writes to its file.
-  fan_out: FanOut,        // How many spools are written or merged side by side.
-  sort_bytes: Positive,   // What a sorter holds before it saves a run.
+  block_bytes: Positive,    // What a spool holds before it writes to its file.
+  fan_out: FanOut,          // How many spools are written or merged side by side.
+  sort_bytes: Positive,     // What a sorter holds before it saves a run.
+  strip_columns: Positive,  // How many columns are swept at once.
 }
 
 pub fn Budget.of(memory: Memory) -> Budget {
-  Budget { block_bytes: min(memory / 1024, 64 * 1024), fan_out: 32, sort_bytes: memory / 8 }
+  Budget {
+    block_bytes: min(memory / 1024, 64 * 1024),
+    fan_out: 32,
+    sort_bytes: memory / 8,
+    strip_columns: min(memory / 256, 16 * 1024),  // A wider strip's tree outgrows the CPU's cache.
+  }
 }

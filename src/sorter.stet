@@ -59,32 +59,39 @@ fn Sorter.save_batch<T: Sortable>(edit self) {
 fn Sorter.merge_newest_runs<T: Sortable>(edit self) {
   newest = @runs.split_off(max(@runs.size - @scratch.budget.fan_out, 0))
   var merged = Spool<T>(@scratch)
-  merge(newest, (_, record) => merged.push(record))
+  merge(newest, (a, b) => a.is_before(b), (_, record) => merged.push(record))
   @runs.push(merged)
 }
 
 type Head<T> { record: T, source: Size }
 
-fn comes_first<T: Sortable>(a: Head<T>, b: Head<T>) -> Bool {
-  if a.source < b.source { not b.record.is_before(a.record) } else { a.record.is_before(b.record) }
+fn comes_first<T>(a: Head<T>, b: Head<T>, is_before: fn(T, T) -> Bool) -> Bool {
+  if a.source < b.source {
+    not is_before(b.record, a.record)
+  } else {
+    is_before(a.record, b.record)
+  }
 }
 
 // Visits the records of sorted spools in order, each with its spool's index.
-pub fn merge<T: Sortable, E>(spools: [Spool<T>], visit: fn(Size, T) fails E) {
-  var readers = List<spool.Reader<T>>(), heads = Heap<Head<T>>()
-  for source, each_spool in spools {
-    var reader = each_spool.reader()
-    if reader.next() is some(record) { heads.push(Head { record, source }, comes_first) }
-    readers.push(reader)
+pub fn merge<T: Record + Owned, E>(
+  spools: [Spool<T>],
+  is_before: fn(T, T) -> Bool,
+  visit: fn(Size, T) fails E,
+) {
+  var readers = spools.map(each_spool => each_spool.reader()), heads = Heap<Head<T>>()
+  for source in 0..readers.size {
+    record = readers[source].next() else continue
+    heads.push(Head { record, source }, (a, b) => comes_first(a, b, is_before))
   }
 
   while heads.peek() is some(head) {
     source = head.source
     visit(source, head.record)
     if readers[source].next() is some(record) {
-      _ = heads.replace_first(Head { record, source }, comes_first)
+      _ = heads.replace_first(Head { record, source }, (a, b) => comes_first(a, b, is_before))
     } else {
-      _ = heads.pop(comes_first)
+      _ = heads.pop((a, b) => comes_first(a, b, is_before))
     }
   }
 }

@@ -2,6 +2,11 @@
 //
 // A rectangle loses nothing by sliding left until a point is on its right edge. So that edge is
 // only tried at the points' own x coordinates, which are called columns.
+//
+// Columns that don't fit in memory are divided into strips. Each strip is swept alone, and saves
+// how its summary changes with height. Merging those is the same sweep again, with whole strips in
+// place of columns. A point adds its value in one strip and takes it back in the same or a later
+// one, so the running total carries it across every border in between.
 import ./geometry { Placement, Point, Shape }
 import ./peaks { Summary }
 import ./sorter { Sorter }
@@ -26,7 +31,7 @@ pub fn Sweep.best(take self) -> Placement? {
   columns = without_repeats(scratch, xs.finish())
   if columns.size == 0 { return none }
   whole_map = Strip { after: Int.min_value(), columns, points: points.finish() }
-  levels = sweep_strip(scratch, shape, whole_map)
+  levels = levels_of(scratch, shape, whole_map)
 
   var best: Placement? = none
   for level in levels.reader() {
@@ -67,8 +72,60 @@ type Strip {
   points: Spool<Point>,  // Those with a step in this strip, lowest first.
 }
 
-// Returns how the strip's summary changes as the rectangle moves up. Only its columns are held in
-// memory, however many points there are.
+// Returns how the strip's summary changes as the rectangle moves up.
+fn levels_of(scratch: Scratch, shape: Shape, take strip: Strip) -> Spool<Level> {
+  if strip.columns.size <= scratch.budget.strip_columns {
+    return sweep_strip(scratch, shape, strip)
+  }
+
+  var first_columns = List<Int>(), saved = List<Spool<Level>>()
+  parts = divide(scratch, shape, strip)
+  for part in take parts {
+    first_columns.push(part.columns.reader().first() else panic("every strip has a column"))
+    saved.push(levels_of(scratch, shape, part))
+  }
+
+  var tree = peaks.Tree(first_columns), history = History(scratch, tree.summary())
+  sorter.merge(
+    saved,
+    (a, b) => a.top < b.top,
+    (index, level) => {
+      tree.set(index, level.summary)
+      history.note(level.top, tree.summary())
+    },
+  )
+
+  history.finish()
+}
+
+// Cuts a strip into narrower ones, which may have to be cut again.
+fn divide(scratch: Scratch, shape: Shape, take strip: Strip) -> List<Strip> {
+  columns_each =
+    max(scratch.budget.strip_columns, strip.columns.size.ceil_div(scratch.budget.fan_out))
+  var parts = List<Strip>(), last_columns = List<Int>()
+  for column in strip.columns.reader() {
+    if parts.is_empty() or parts[parts.size - 1].columns.size == columns_each {
+      after = last_columns.last() else strip.after
+      parts.push(Strip { after, columns: Spool<Int>(scratch), points: Spool<Point>(scratch) })
+      last_columns.push(column)
+    }
+
+    parts[parts.size - 1].columns.push(column)
+    last_columns[parts.size - 1] = column
+  }
+
+  for point in strip.points.reader() {
+    [rise, fall] = steps_of(shape, point)
+    first = column_index(strip.after, last_columns, rise.x)
+    second = column_index(strip.after, last_columns, fall.x)
+    if first is some(index) { parts[index].points.push(point) }
+    if second is some(index) and second != first { parts[index].points.push(point) }
+  }
+
+  parts
+}
+
+// Only the strip's columns are held in memory, however many points it has.
 fn sweep_strip(scratch: Scratch, shape: Shape, strip: Strip) -> Spool<Level> {
   columns = strip.columns.reader().list()
   var tree = peaks.Tree(columns), history = History(scratch, tree.summary())

@@ -24,6 +24,15 @@ test "the sweep finds what trying every position finds" (
   expect best_of(points, size.shape(), tiny.scratch().budget) == expected
 }
 
+test "the best placement may lie across many strips" {
+  var points = List.filled_by(40, x => Point { x, y: x % 3, value: 1 })
+  points[7].value = 100
+  points[27].value = 100
+  narrow = Budget { ..roomy, strip_columns: each(1, 2, 7, 39), fan_out: each(2, 3, 32) }
+  expect best_of(points, Shape { width: 20, height: 2 }, narrow)
+    == Placement { area: Area { left: 7, bottom: 0, right: 27, top: 2 }, total: 219 }
+}
+
 test "there's no placement without value" {
   expect best_of([], Shape { width: 1, height: 1 }) is none
   expect best_of([Point { x: 0, y: 0, value: 0 }], Shape { width: 1, height: 1 }) is none
@@ -31,15 +40,16 @@ test "there's no placement without value" {
 
 test "the far corners of the map, and the largest total" {
   far = max_coordinate
+  limits = Budget { ..roomy, strip_columns: each(1, 2) }
   points = [
     Point { x: -far, y: -far, value: Int.max_value() - 1 },
     Point { x: far, y: far, value: 1 },
   ]
-  expect best_of(points, Shape { width: 2 * far, height: 2 * far }) == Placement {
+  expect best_of(points, Shape { width: 2 * far, height: 2 * far }, limits) == Placement {
     area: Area { left: -far, bottom: -far, right: far, top: far },
     total: Int.max_value(),
   }
 
-  expect best_of(points, Shape { width: 2 * far - 1, height: 2 * far })?.total
+  expect best_of(points, Shape { width: 2 * far - 1, height: 2 * far }, limits)?.total
     == Int.max_value() - 1
 }
