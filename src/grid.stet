@@ -1,0 +1,85 @@
+// Rules out regions of the map by coarse totals, before any of it is swept.
+//
+// A region is a set of positions for the rectangle's corner. Its bound is the value of all the
+// points that the rectangle can reach from there, so no placement in it covers more than that.
+import ./geometry { Area, Point, Shape }
+import ./tables { Cells, Marks, Tally }
+
+pub type Side = Int where 1 <= it <= 1 << 20
+
+// Cuts one direction into equal bands. The first and the last go on without end.
+type Axis { start: Int, band_width: Int, bands: Side } where band_width >= 1
+
+fn Axis.new(low: Int, high: Int, bands: Side) -> Axis {
+  require low <= high
+
+  Axis { start: low, band_width: (high - low) / bands + 1, bands }
+}
+
+fn Axis.band_of(self, position: Int) -> Size {
+  if position < @start { 0 } else { min((position - @start) / @band_width, @bands - 1) }
+}
+
+// Where the regions are: `side` of them each way, spread over an area.
+pub type Layout { shape: Shape, across: Axis, up: Axis }
+
+pub fn Layout.new(shape: Shape, extent: Area, side: Side) -> Layout {
+  Layout {
+    shape,
+    across: Axis(extent.left, extent.right, side),
+    up: Axis(extent.bottom, extent.top, side),
+  }
+}
+
+// The regions from which the rectangle can cover the point.
+pub fn Layout.reach(self, point: Point) -> Cells {
+  corners = @shape.corners_covering(point)
+  Cells {
+    left: @across.band_of(corners.left),
+    bottom: @up.band_of(corners.bottom),
+    right: @across.band_of(corners.right) + 1,
+    top: @up.band_of(corners.top) + 1,
+  }
+}
+
+// Takes in the points, one at a time.
+pub type Grid { layout: Layout, tally: Tally }
+
+pub fn Grid.new(layout: Layout) -> Grid { Grid { layout, tally: Tally(layout.across.bands) } }
+
+pub fn Grid.add(edit self, point: Point) { @tally.add(@layout.reach(point), point.value) }
+
+pub type Bounds { layout: Layout, totals: List<List<Int>> }
+
+pub fn Grid.bounds(take self) -> Bounds { Bounds { layout: @layout, totals: @tally.totals() } }
+
+// The column and the row of a region with the highest bound.
+pub fn Bounds.most_promising(self) -> (Int, Int) {
+  var best_column = 0, best_row = 0
+  for row in 0..@layout.up.bands {
+    for column in 0..@layout.across.bands {
+      if @totals[row][column] > @totals[best_row][best_column] {
+        (best_column, best_row) = (column, row)
+      }
+    }
+  }
+
+  (best_column, best_row)
+}
+
+// The regions that haven't been dismissed.
+pub type Shortlist { layout: Layout, regions: Marks }
+
+// Dismisses the regions whose bound is below the best total found. One that could only tie is kept,
+// so that the grid has no say in which of two equal placements wins.
+pub fn Bounds.shortlist(self, best_found: Int) -> Shortlist {
+  Shortlist { layout: @layout, regions: Marks.at_least(@totals, @layout.across.bands, best_found) }
+}
+
+// Whether a placement in one of these regions can cover the point.
+pub fn Shortlist.needs(self, point: Point) -> Bool { @regions.count_in(@layout.reach(point)) > 0 }
+
+pub fn Shortlist.region_count(self) -> Int {
+  side = @layout.across.bands
+  @regions.count_in(Cells { left: 0, bottom: 0, right: side, top: side })
+}
