@@ -1,4 +1,5 @@
 // Shares out the memory that the user allows.
+import ./grid
 
 const min_memory = 64 * 1024
 pub type Memory = Int where it >= min_memory
@@ -10,6 +11,7 @@ pub data Budget {
   fan_out: FanOut,          // How many spools are written or merged side by side.
   sort_bytes: Positive,     // What a sorter holds before it saves a run.
   strip_columns: Positive,  // How many columns are swept at once.
+  grid_side: grid.Side,     // The most regions that the grid has each way.
 }
 
 pub fn Budget.of(memory: Memory) -> Budget {
@@ -18,5 +20,6 @@ pub fn Budget.of(memory: Memory) -> Budget {
     fan_out: 32,
     sort_bytes: memory / 8,
     strip_columns: min(memory / 256, 16 * 1024),  // A wider strip's tree outgrows the CPU's cache.
+    grid_side: min((memory / 64).isqrt(), 2048),  // A finer grid costs more time than it saves.
   }
 }

@@ -38,3 +38,14 @@ pub fn best_placement(points: [Point], shape: Shape) -> Placement? {
 
   best
 }
+
+pub fn placements(points: [Point], shape: Shape, count: Int) -> List<Placement> {
+  var found = List<Placement>(), left_over = copy points
+  for _ in 0..count {
+    best = best_placement(left_over, shape) else break
+    left_over.retain(point => not is_inside(point, best.area))
+    found.push(best)
+  }
+
+  found
+}

@@ -8,6 +8,7 @@ pub data TinyBudget {
   fan_out: FanOut,
   sort_bytes: ByteCount,
   strip_columns: Few,
+  grid_side: Few,
 }
 
 type ByteCount = Int where 1 <= it <= 200
@@ -20,6 +21,7 @@ pub fn TinyBudget.scratch(self) -> Scratch {
     fan_out: @fan_out,
     sort_bytes: @sort_bytes,
     strip_columns: @strip_columns,
+    grid_side: @grid_side,
   }
 
   Scratch { folder: ".", budget }

@@ -1,0 +1,66 @@
+import random
+import system { FakeDisk }
+import ./budget { Budget }
+import ./geometry { max_coordinate }
+import ./model { SmallPoint, SmallShape }
+import ./samples { TinyBudget }
+
+with Fs, Disk, FileInfo, FileControl = FakeDisk.new()
+
+const roomy = Budget.of(1 << 20)
+
+fn find(points: [Point], shape: Shape, count: Int, limits: Budget = roomy) -> List<Finding> {
+  var search = Search(Scratch { folder: ".", budget: limits }, shape)
+  for point in points { search.add(point) }
+  search.run(count)
+}
+
+fn placements_of(findings: [Finding]) -> List<Placement> {
+  findings.map(finding => finding.placement)
+}
+
+test "the placements are the model's, whatever the budget" (
+  sites: List<SmallPoint>,
+  size: SmallShape,
+  tiny: TinyBudget,
+) {
+  points = sites.map(site => site.point())
+  expect placements_of(find(points, size.shape(), 4, tiny.scratch().budget))
+    == model.placements(points, size.shape(), 4)
+}
+
+test "the same holds on a crowded map" (seed: u16, size: SmallShape, tiny: TinyBudget) {
+  var rng = random.new(seed)
+  points = List.filled_by(60, _ => {
+    Point { x: rng.below(13) - 6, y: rng.below(13) - 6, value: rng.below(3) }
+  })
+
+  expect placements_of(find(points, size.shape(), 2, tiny.scratch().budget))
+    == model.placements(points, size.shape(), 2)
+}
+
+test "the worst placement needn't be in the most promising region" {
+  spread = List.filled_by(10, index => Point { x: 3 * index, y: 0, value: 10 })
+  points = spread + [Point { x: 1000, y: 1000, value: 11 }]
+  [finding] = find(points, Shape { width: 2, height: 2 }, 1) else panic("one was asked for")
+  expect finding.placement.total == 11
+}
+
+test "thinly settled regions aren't swept" {
+  country =
+    List.filled_by(100, index => Point { x: index % 10 * 100, y: index / 10 * 100, value: 1 })
+  town = List.filled_by(3, index => Point { x: 451 + index, y: 451, value: 5 })
+  [finding] = find(country + town, Shape { width: 2, height: 2 }, 1) else panic("one was asked for")
+  expect finding.placement.total == 15 and finding.points == 103 and finding.points_swept == 3
+}
+
+test "the far corners of the map, and the largest total" {
+  far = max_coordinate
+  most = Int.max_value()
+  points = [Point { x: -far, y: far, value: most - 1 }, Point { x: far, y: -far, value: 1 }]
+  limits = Budget { ..roomy, grid_side: each(1, 3) }
+  whole = find(points, Shape { width: 2 * far, height: 2 * far }, 9, limits)
+  expect whole.map(finding => finding.placement.total) == [most]
+  apart = find(points, Shape { width: each(0, 2 * far), height: 2 * far - 1 }, 9, limits)
+  expect apart.map(finding => finding.placement.total) == [most - 1, 1]
+}
