@@ -1,0 +1,83 @@
+// The file that holds a store's sites.
+//
+// It has a signature, then blocks of sites in the order of their ids, and then an empty block, so
+// that a file that was cut short can't pass for a smaller one. It's only ever replaced whole, and a
+// reader that has it open goes on seeing the version that it opened.
+import bytes
+import io
+import ./blocks { Damaged, Position }
+import ./site { Site }
+
+const signature = "crowded sites 1\n"
+const first_block = Position { offset: signature.size }
+
+pub data TooMuchValue {}
+
+pub TooMuchValue is Shown {
+  fn text(self) -> LogLine {
+    "the sites' values would add up to more than {Int.max_value()}"
+  }
+}
+
+// Replaces the file with the sites that `fill` passes on, unless anything fails. Their total has to
+// fit in an Int, so that no sum in a search can overflow.
+pub fn save<E>(
+  path: Path,
+  block_bytes: Int = 64 * 1024,
+  fill: fn(fn(Site) fails TooMuchValue | io.Error) fails E | TooMuchValue | io.Error,
+) {
+  io.save_with(path, add => {
+    var position = first_block, block = List<u8>(), total = 0
+    add(signature)
+    fill(site => {
+      total = total.checked_add(site.value) else fail TooMuchValue {}
+      if block.size >= block_bytes { write_block(edit position, edit block, add) }
+      bytes.encode_to(site, edit block)
+    })
+
+    if not block.is_empty() { write_block(edit position, edit block, add) }
+    add(position.header_for([]))
+  })
+}
+
+fn write_block(edit position: Position, edit block: List<u8>, add: fn([u8]) fails io.Error) {
+  add(position.header_for(block))
+  add(block)
+  block.clear()
+}
+
+pub type SiteFile { file: io.File, size: Size }
+
+// Returns none if there's no such file.
+pub fn open(path: Path) -> SiteFile? {
+  file = io.open(path) catch io.Error { reason: :missing, .. } { return none }
+  start = file.read_exact(0, signature.size) else fail Damaged { file: file.name }
+  if start != signature.bytes { fail Damaged { file: file.name } }
+  SiteFile { size: file.size(), file }
+}
+
+// Visits the sites in the order of their ids. It may visit some before it comes upon damage.
+pub fn SiteFile.each<E>(self, visit: fn(Site) fails E) {
+  @each_block(block => {
+    var at = 0
+    while at < block.size {
+      visit(bytes.try_decode_at<Site>(block, edit at) else fail Damaged { file: @file.name })
+    }
+  })
+}
+
+// Fails if any checksum is wrong.
+pub fn SiteFile.verify(self) {
+  @each_block(_ => {})
+}
+
+fn SiteFile.each_block<E>(self, visit: fn([u8]) fails E) {
+  var position = first_block, block = List<u8>()
+  loop {
+    position.read(@file, @size, edit block)
+    if block.is_empty() { break }
+    visit(block)
+  }
+
+  if position.offset != @size { fail Damaged { file: @file.name } }
+}

@@ -1,0 +1,58 @@
+import system { FakeDisk }
+
+with Fs, Disk, FileInfo, FileControl = FakeDisk.new()
+
+const three = [
+  Site { id: "a", x: 1, y: -2, value: 3, kind: "home" },
+  Site { id: "b", x: 4, y: -5, value: 6, kind: "shop" },
+  Site { id: "c", x: 7, y: -8, value: 9, kind: "farm" },
+]
+
+fn save_all(sites: [Site], block_bytes: Int) {
+  save("sites", block_bytes, keep => for each_site in sites { keep(each_site) })
+}
+
+fn read_all() -> List<Site> {
+  file = open("sites") else panic("it was saved")
+  var sites = List<Site>()
+  file.each(each_site => sites.push(each_site))
+  sites
+}
+
+test "sites read back as they were saved, if their total fits" (sites: List<Site>, block: u8) {
+  var total = i128(0)
+  for each_site in sites { total += i128(each_site.value) }
+  if total > i128(Int.max_value()) {
+    expect save_all(sites, Int(block) + 1) fails TooMuchValue {}
+    expect open("sites") is none
+  } else {
+    save_all(sites, Int(block) + 1)
+    expect read_all() == sites
+  }
+}
+
+test "any flipped bit, any cut and any addition is noticed" {
+  save_all(three, 1)
+  whole = copy Fs.files["sites"]
+  for at in 0..whole.size {
+    for bit in 0..8 {
+      Fs.files["sites"] = whole
+      Fs.files["sites"][at] ^= u8(1 << bit)
+      expect read_all() fails Damaged { .. }
+    }
+
+    Fs.files["sites"] = copy whole[..at]
+    expect read_all() fails Damaged { .. }
+  }
+
+  Fs.files["sites"] = whole + [0]
+  expect read_all() fails Damaged { .. }
+}
+
+test "a block that's missing as a whole is noticed" {
+  save_all(three, 1)
+  block_size = 12 + bytes.encode(three[0]).size
+  start = signature.size + each(0..3) * block_size
+  Fs.files["sites"].remove_range(start, start + block_size)
+  expect read_all() fails Damaged { .. }
+}
