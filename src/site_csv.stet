@@ -1,0 +1,85 @@
+// Reads and writes sites as CSV.
+import csv
+import io
+import system
+import ./geometry { Coordinate, Value }
+import ./site { Id, Site }
+
+pub table Problem | message: LogLine {
+  no_header       | "the header has to name the columns id, x, y and value, each once"
+  no_id           | "the id is empty"
+  bad_x           | "x has to be a whole number from -10^18 to 10^18"
+  bad_y           | "y has to be a whole number from -10^18 to 10^18"
+  bad_value       | "the value has to be a whole number from 0 to 2^63 - 1"
+}
+
+pub type BadInput = row(line: Int, problem: Problem) | syntax(line: Int, kind: csv.ErrorKind)
+
+pub BadInput is Shown {
+  fn text(self) -> LogLine {
+    match self {
+      :row(line, problem) => "line {line}: {problem.message}"
+      :syntax(line, kind) => "line {line}: {system.unquoted_line("{kind.message()}")}"
+    }
+  }
+}
+
+// Where each of a site's fields is in a row.
+type Columns { id: Size, x: Size, y: Size, value: Size, kind: Size? }
+
+fn Columns.of(headings: [Text]) -> Columns? {
+  // Otherwise a column headed "Kind" would be passed over, and its sites missed by a filter.
+  names = headings.map(name => name.trim().lower_ascii())
+  if ["id", "x", "y", "value", "kind"].any(wanted => names.count(name => name == wanted) > 1) {
+    return none
+  }
+
+  Columns {
+    id: try names.find("id"),
+    x: try names.find("x"),
+    y: try names.find("y"),
+    value: try names.find("value"),
+    kind: names.find("kind"),
+  }
+}
+
+fn Columns.site_in(self, row: [Text]) -> Site {
+  Site {
+    id: Id.of(row[@id].trim()) else fail Problem.no_id,
+    x: Coordinate.of(row[@x].trim().to_int() else fail Problem.bad_x) else fail Problem.bad_x,
+    y: Coordinate.of(row[@y].trim().to_int() else fail Problem.bad_y) else fail Problem.bad_y,
+    value: Value.of(row[@value].trim().to_int() else fail Problem.bad_value)
+      else fail Problem.bad_value,
+    kind: if @kind is some(index) { row[index].trim() } else { "" },
+  }
+}
+
+// Visits the site in each row, and stops at the first row that's invalid.
+pub fn read<E>(take input: io.Reader, visit: fn(Site) fails E) {
+  var rows = csv.named_line_reader(','), columns: Columns? = none
+  rows.max_row_bytes = system.no_limit
+  input.each_line(line => {
+    result = rows.add_line(line)
+    if result is :invalid(kind) { fail BadInput.syntax(rows.error_line(), kind) }
+    if columns is none and not rows.names.is_empty() {
+      columns = Columns.of(rows.names) else fail BadInput.row(rows.line, :no_header)
+    }
+
+    if result is :row {
+      known = columns else panic("the header comes before any row")
+      next = known.site_in(rows.row) catch problem { fail BadInput.row(rows.line, problem) }
+      visit(next)
+    }
+  })
+
+  if rows.end() is :invalid(kind) { fail BadInput.syntax(rows.error_line(), kind) }
+  if columns is none { fail BadInput.row(1, :no_header) }
+}
+
+pub const header = "id,x,y,value,kind\n"
+
+pub fn row_of(site: Site) -> Text {
+  var writer = csv.Writer.for_programs(',', line_ending: :lf)
+  writer.write_row([site.id, "{site.x}", "{site.y}", "{site.value}", site.kind])
+  writer.take_text()
+}
