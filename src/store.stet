@@ -1,0 +1,62 @@
+// A store is a folder with one file of sites. Changes take turns, and each rewrites that file.
+// Readers take no lock.
+import io
+import ./site { Site }
+import ./site_file { SiteFile }
+import ./spool { Spool }
+
+pub type Refusal = no_store | repeated_id(Text)
+
+pub Refusal is Shown {
+  fn text(self) -> LogLine {
+    match self {
+      :no_store => "there's no store in that folder, so load some sites first"
+      :repeated_id(id) => "the id {id} is in the input more than once"
+    }
+  }
+}
+
+fn sites_path(folder: Path) -> Path { "{folder}/sites" }
+
+pub fn open(folder: Path) -> SiteFile {
+  site_file.open(sites_path(folder)) else fail Refusal.no_store
+}
+
+pub data Loaded { added: Int, replaced: Int }
+
+// Merges in sites that are sorted by id. Each takes the place of any stored site with its id. The
+// folder has to exist, but needn't have a store yet.
+pub fn load(folder: Path, incoming: Spool<Site>) -> Loaded {
+  refuse_repeats(incoming)
+  _lock = io.lock("{folder}/")
+  stored = site_file.open(sites_path(folder))
+
+  var replaced = 0
+  site_file.save(sites_path(folder), keep => {
+    var reader = incoming.reader(), waiting = reader.next()
+    if stored is some(file) {
+      file.each(current => {
+        while waiting is some(next) and next.id < current.id {
+          keep(next)
+          waiting = reader.next()
+        }
+
+        if waiting is some(next) and next.id == current.id { replaced += 1 } else { keep(current) }
+      })
+    }
+
+    if waiting is some(next) { keep(next) }
+    for next in take reader { keep(next) }
+  })
+
+  Loaded { added: incoming.size - replaced, replaced }
+}
+
+// Two rows with one id are likelier a mistake than a correction, and dropping one would lose value.
+fn refuse_repeats(sorted: Spool<Site>) {
+  var previous = ""
+  for next in sorted.reader() {
+    if next.id == previous { fail Refusal.repeated_id(previous) }
+    previous = next.id
+  }
+}
