@@ -22,7 +22,10 @@ data Options {
 
 type Command =
   | load(file: cli.FileOrDash)  // add the sites in a CSV file, or replace those with the same id
+  | remove(ids: Ids)            // remove the sites with these ids
   | list                        // print the sites as CSV
+
+type Ids = List<Text> where it.size > 0
 
 Options is cli.Cli {
   store as "STORE"
@@ -72,6 +75,7 @@ fn run(options: Options) {
 
   match options.command {
     :load(file) => load(folder, scratch, file.path())
+    :remove(ids) => Console.print("removed {store.remove(folder, ids)}")
     :list => list(folder)
   }
 }

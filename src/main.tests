@@ -69,13 +69,24 @@ test "a load that's refused changes nothing" with scenarios {
   })
 }
 
+test "sites are removed together or not at all" with scenarios {
+  with_town(() => {
+    expect run_command("db remove barn castle") == failed(1, "no site has the id castle")
+    expect run_command("db list") == printed(town)
+    expect run_command("db remove mill barn bakery mill cottage") == printed("removed 4\n")
+    expect run_command("db list") == printed("id,x,y,value,kind\nmanor,50,50,400,home\n")
+    expect run_command("db remove manor") == printed("removed 1\n")
+    expect run_command("db list") == printed("id,x,y,value,kind\n")
+  })
+}
+
 test "a missing or damaged store gives no answer" with scenarios {
   with_town(() => {
-    expect run_command("elsewhere list")
+    expect run_command("elsewhere " + each("list", "remove barn"))
       == failed(1, "there's no store in that folder, so load some sites first")
     saved = read_file_bytes("db/sites") else panic("the town was loaded")
     write_file("db/sites", saved[..saved.size - 1])
-    for command in ["list", "load changes.csv"] {
+    for command in ["list", "load changes.csv", "remove barn"] {
       expect run_command("db {command}") == failed(3, "\"db/sites\" is damaged")
     }
   })
@@ -84,6 +95,7 @@ test "a missing or damaged store gives no answer" with scenarios {
 table Change | arguments: Str {
   load       | "db load changes.csv"
   reload     | "db load town.csv"
+  remove     | "db remove manor mill"
 }
 
 test "whatever fails, a change happens completely or not at all" with scenarios {

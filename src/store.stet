@@ -5,13 +5,14 @@ import ./site { Site }
 import ./site_file { SiteFile }
 import ./spool { Spool }
 
-pub type Refusal = no_store | repeated_id(Text)
+pub type Refusal = no_store | repeated_id(Text) | unknown_id(Text)
 
 pub Refusal is Shown {
   fn text(self) -> LogLine {
     match self {
       :no_store => "there's no store in that folder, so load some sites first"
       :repeated_id(id) => "the id {id} is in the input more than once"
+      :unknown_id(id) => "no site has the id {id}"
     }
   }
 }
@@ -59,4 +60,22 @@ fn refuse_repeats(sorted: Spool<Site>) {
     if next.id == previous { fail Refusal.repeated_id(previous) }
     previous = next.id
   }
+}
+
+// Removes all of these sites, or none of them if one isn't there. Returns how many that was.
+pub fn remove(folder: Path, ids: [Text]) -> Int {
+  _lock = io.lock("{folder}/") catch io.Error { reason: :missing, .. } { fail Refusal.no_store }
+  stored = open(folder)
+
+  var unseen = Set.of(ids)
+  count = unseen.size
+  site_file.save(sites_path(folder), keep => {
+    stored.each(current => {
+      if unseen.has(current.id) { _ = unseen.swap_remove(current.id) } else { keep(current) }
+    })
+
+    if ids.first_where(id => unseen.has(id)) is some(id) { fail Refusal.unknown_id(id) }
+  })
+
+  count
 }
