@@ -5,6 +5,8 @@ import settings
 
 import ./blocks
 import ./budget { Budget }
+import ./geometry { Length, Shape }
+import ./query { Query }
 import ./site { Site }
 import ./site_csv
 import ./site_file
@@ -24,6 +26,17 @@ type Command =
   | load(file: cli.FileOrDash)  // add the sites in a CSV file, or replace those with the same id
   | remove(ids: Ids)            // remove the sites with these ids
   | list                        // print the sites as CSV
+  | worst(Worst)                // find where a rectangle covers the most value
+
+data Worst {
+  width: Length,                    // the rectangle's size along x
+  height: Length,                   // and along y
+  placements: budget.Positive = 1,  // how many to find, each among the sites left over
+  summary: Bool,                    // leave out the lists of sites
+  explain: Bool,                    // say on standard error how much the grid ruled out
+}
+
+Worst is cli.Cli { placements as "-n --placements" }
 
 type Ids = List<Text> where it.size > 0
 
@@ -66,6 +79,25 @@ fn list(folder: Path) {
   })
 }
 
+fn worst(folder: Path, scratch: Scratch, options: Worst) {
+  answer = Query {
+    shape: Shape { width: options.width, height: options.height },
+    placements: options.placements,
+    lists_sites: not options.summary,
+  }.run(store.open(folder), scratch)
+
+  if options.explain {
+    for index, found in answer.findings {
+      regions = "kept {found.regions_kept} of {found.regions} regions"
+      io.print_error(
+        "placement {index + 1}: {regions}, swept {found.points_swept} of {found.points} sites"
+      )
+    }
+  }
+
+  io.with_stdout(print => answer.write(print))
+}
+
 fn run(options: Options) {
   folder = options.store.path()
   scratch = Scratch {
@@ -77,6 +109,7 @@ fn run(options: Options) {
     :load(file) => load(folder, scratch, file.path())
     :remove(ids) => Console.print("removed {store.remove(folder, ids)}")
     :list => list(folder)
+    :worst(worst_options) => worst(folder, scratch, worst_options)
   }
 }
 

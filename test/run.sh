@@ -14,3 +14,6 @@ END
 "$PROGRAM" db load town.csv
 "$PROGRAM" db list > listed.csv
 diff town.csv listed.csv
+
+"$PROGRAM" db worst --width 10 --height 10 --summary > worst.txt
+echo 'placement 1: total 600, sites 3, x 10 to 20, y 4 to 14' | diff - worst.txt

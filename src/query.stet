@@ -1,0 +1,86 @@
+// Runs a search over the stored sites, and lists the sites within each placement that it finds.
+import ./geometry { Shape }
+import ./search { Finding, Search }
+import ./site { Site }
+import ./site_csv
+import ./site_file { SiteFile }
+import ./sorter { Sortable, Sorter }
+import ./spool { Record, Scratch, Spool }
+
+pub data Query { shape: Shape, placements: Int, lists_sites: Bool }
+
+pub type Answer {
+  pub readonly findings: List<Finding>,
+  site_counts: List<Int>,
+  listing: Spool<Listed>?,  // In the order of the findings, and then by id.
+}
+
+// A site, and the index of the placement that takes it.
+data Listed { placement: Int, site: Site }
+
+Listed is Record {
+  fn put(self, edit out: List<u8>) {
+    @placement.put(edit out)
+    @site.put(edit out)
+  }
+
+  fn get(block: [u8], edit at: Int) -> Listed {
+    Listed { placement: Int.get(block, edit at), site: Site.get(block, edit at) }
+  }
+}
+
+Listed is Sortable {
+  fn is_before(self, other: Listed) -> Bool { @placement < other.placement }
+  fn sort_all(edit records: [Listed]) { records.sort_by_int(listed => listed.placement) }
+  fn footprint(self) -> Int { 8 + @site.footprint() }
+}
+
+// Reads the store twice: once for the search, and once to list the sites.
+pub fn Query.run(self, sites: SiteFile, scratch: Scratch) -> Answer {
+  var search = Search(scratch, @shape)
+  sites.each(site => search.add(site.point()))
+  findings = search.run(@placements)
+
+  var site_counts = List.filled(findings.size, 0), totals = List.filled(findings.size, 0)
+  var listing = Sorter<Listed>(scratch)
+  sites.each(site => {
+    placement = findings.find_where(found => found.placement.area.has(site.x, site.y)) else return
+    site_counts[placement] += 1
+    totals[placement] += site.value
+    if @lists_sites { listing.push(Listed { placement, site }) }
+  })
+
+  if totals != findings.map(found => found.placement.total) {
+    panic("the sites within a placement don't add up to the total that the sweep found")
+  }
+
+  Answer { findings, site_counts, listing: if @lists_sites { listing.finish() } else { none } }
+}
+
+pub fn Answer.write<E>(self, print: fn([u8]) fails E) {
+  if @findings.is_empty() { print("no placement covers any value\n") }
+
+  listing = @listing else {
+    for index in 0..@findings.size { print(@heading(index)) }
+    return
+  }
+
+  // Every placement has a site, so each gets its heading.
+  var current: Int? = none
+  for listed in listing.reader() {
+    if current != listed.placement {
+      if current is not none { print("\n") }
+      print(@heading(listed.placement) + site_csv.header)
+      current = listed.placement
+    }
+
+    print(site_csv.row_of(listed.site))
+  }
+}
+
+fn Answer.heading(self, index: Int) -> Text {
+  placement = @findings[index].placement
+  area = placement.area
+  position = "x {area.left} to {area.right}, y {area.bottom} to {area.top}"
+  "placement {index + 1}: total {placement.total}, sites {@site_counts[index]}, {position}\n"
+}
