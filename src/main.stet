@@ -5,6 +5,7 @@ import settings
 
 import ./blocks
 import ./budget { Budget }
+import ./filter { Filter }
 import ./geometry { Length, Shape }
 import ./query { Query }
 import ./site { Site }
@@ -25,8 +26,8 @@ data Options {
 type Command =
   | load(file: cli.FileOrDash)  // add the sites in a CSV file, or replace those with the same id
   | remove(ids: Ids)            // remove the sites with these ids
-  | list                        // print the sites as CSV
-  | worst(Worst)                // find where a rectangle covers the most value
+  | list(Filter)                // print the sites as CSV
+  | worst(Worst, Filter)        // find where a rectangle covers the most value
 
 data Worst {
   width: Length,                    // the rectangle's size along x
@@ -70,17 +71,18 @@ fn load(folder: Path, scratch: Scratch, input_path: Path?) {
   Console.print("added {loaded.added}, replaced {loaded.replaced}")
 }
 
-fn list(folder: Path) {
+fn list(folder: Path, filter: Filter) {
   sites = store.open(folder)
   sites.verify()  // Part of a list could be mistaken for all of it.
   io.with_stdout(print => {
     print(site_csv.header)
-    sites.each(next => print(site_csv.row_of(next)))
+    sites.each(next => if filter.admits(next) { print(site_csv.row_of(next)) })
   })
 }
 
-fn worst(folder: Path, scratch: Scratch, options: Worst) {
+fn worst(folder: Path, scratch: Scratch, options: Worst, filter: Filter) {
   answer = Query {
+    filter,
     shape: Shape { width: options.width, height: options.height },
     placements: options.placements,
     lists_sites: not options.summary,
@@ -108,8 +110,8 @@ fn run(options: Options) {
   match options.command {
     :load(file) => load(folder, scratch, file.path())
     :remove(ids) => Console.print("removed {store.remove(folder, ids)}")
-    :list => list(folder)
-    :worst(worst_options) => worst(folder, scratch, worst_options)
+    :list(filter) => list(folder, filter)
+    :worst(worst_options, filter) => worst(folder, scratch, worst_options, filter)
   }
 }
 

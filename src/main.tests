@@ -119,6 +119,47 @@ test "the worst placement comes with its sites, and further ones follow" with sc
   })
 }
 
+fn listed_ids(filter: Str) -> Text {
+  result = run_command("db list {filter}")
+  expect result.exit_code == 0
+  result.stdout.lines()[1..].map(row => row.cut(',').0).join(" ")
+}
+
+test "a site has to pass every filter, and their limits are inclusive" with scenarios {
+  with_town(() => {
+    expect listed_ids("--kind shop") == "bakery mill"
+    expect listed_ids("--kind farm --kind home") == "barn cottage manor"
+    expect listed_ids("--min-value 400") == "barn manor"
+    expect listed_ids("--max-value 200") == "cottage mill"
+    expect listed_ids("--within 12,10,50,50") == "cottage manor mill"
+    expect listed_ids("--within -5,-5,49,49 --kind home") == "cottage"
+  })
+}
+
+test "a site that's filtered out is neither counted nor listed" with scenarios {
+  with_town(() => {
+    expect run_command("db worst --width 10 --height 10 --kind shop") == printed("""
+      placement 1: total 400, sites 2, x 10 to 20, y 0 to 10
+      id,x,y,value,kind
+      bakery,10,10,300,shop
+      mill,20,10,100,shop
+
+      """)
+    expect run_command("db worst --width 10 --height 10 --min-value 200 --summary")
+      == printed("placement 1: total 500, sites 2, x 2 to 12, y 4 to 14\n")
+    expect run_command("db worst --width 40 --height 40 --kind shop --kind home --max-value 200")
+      == printed("""
+        placement 1: total 300, sites 2, x -20 to 20, y -26 to 14
+        id,x,y,value,kind
+        cottage,12,14,200,home
+        mill,20,10,100,shop
+
+        """)
+    expect run_command("db worst --width 10 --height 10 --kind castle")
+      == printed("no placement covers any value\n")
+  })
+}
+
 // The whole output of `worst`, for sites whose ids are their positions in the list.
 fn modeled_report(points: [Point], shape: Shape, count: Int) -> Text {
   var is_taken = List.filled(points.size, false), sections = List<Text>()
@@ -167,6 +208,9 @@ test "options out of range are refused" with scenarios {
     "--width -1 --height 1",
     "--width 1 --height 2000000000000000001",
     "--width 1",
+    "--width 1 --height 1 --min-value 5 --max-value 4",
+    "--width 1 --height 1 --within 0,0,5",
+    "--width 1 --height 1 --within 6,0,5,5",
     "--width 1 --height 1 -n 0",
     "--width 1 --height 1 --memory 63K",
   )

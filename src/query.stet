@@ -1,4 +1,5 @@
 // Runs a search over the stored sites, and lists the sites within each placement that it finds.
+import ./filter { Filter }
 import ./geometry { Shape }
 import ./search { Finding, Search }
 import ./site { Site }
@@ -7,7 +8,7 @@ import ./site_file { SiteFile }
 import ./sorter { Sortable, Sorter }
 import ./spool { Record, Scratch, Spool }
 
-pub data Query { shape: Shape, placements: Int, lists_sites: Bool }
+pub data Query { filter: Filter, shape: Shape, placements: Int, lists_sites: Bool }
 
 pub type Answer {
   pub readonly findings: List<Finding>,
@@ -38,12 +39,13 @@ Listed is Sortable {
 // Reads the store twice: once for the search, and once to list the sites.
 pub fn Query.run(self, sites: SiteFile, scratch: Scratch) -> Answer {
   var search = Search(scratch, @shape)
-  sites.each(site => search.add(site.point()))
+  sites.each(site => if @filter.admits(site) { search.add(site.point()) })
   findings = search.run(@placements)
 
   var site_counts = List.filled(findings.size, 0), totals = List.filled(findings.size, 0)
   var listing = Sorter<Listed>(scratch)
   sites.each(site => {
+    if not @filter.admits(site) { return }
     placement = findings.find_where(found => found.placement.area.has(site.x, site.y)) else return
     site_counts[placement] += 1
     totals[placement] += site.value
