@@ -2,6 +2,7 @@
 //
 // The sweep notes at each column how much more value the rectangle covers there than at the column
 // before. The running total is then the value covered, and its peak is the best position.
+part proofs/peaks
 
 // Describes a stretch of columns.
 pub data Summary {
@@ -14,8 +15,29 @@ pub fn Summary.of_column(column: Int, change: Int) -> Summary {
   Summary { sum: change, peak: change, column }
 }
 
+// The highest running total within one stretch of a row, counted from the start of the row.
+spec fn peak_in(row: [Summary], index: Int) -> Int {
+  if 0 <= index < row.size { row[..index].sum(stretch => stretch.sum) + row[index].peak } else { 0 }
+}
+
+// The summary has the row's sum, its highest running total, and the first column to reach that.
+spec fn describes(summary: Summary, row: [Summary]) -> Bool {
+  summary.sum == row.sum(stretch => stretch.sum)
+    and (every index in 0..row.size { peak_in(row, index) <= summary.peak })
+    and (any index in 0..row.size { first_peaks_in(summary, row, index) })
+}
+
+spec fn first_peaks_in(summary: Summary, row: [Summary], index: Int) -> Bool {
+  0 <= index < row.size
+    and peak_in(row, index) == summary.peak
+    and row[index].column == summary.column
+    and every earlier in 0..index { peak_in(row, earlier) < summary.peak }
+}
+
 // Describes two neighboring stretches as one. The left one's sum carries across their border.
 fn join(left: Summary, right: Summary) -> Summary {
+  claim is_join(result, left, right)
+
   carried = left.sum + right.peak
   Summary {
     sum: left.sum + right.sum,
@@ -30,30 +52,56 @@ fn join(left: Summary, right: Summary) -> Summary {
 // the nodes. With an odd number of nodes in a level, they wouldn't join in order, so the row is
 // padded to a power of two.
 pub type Tree { nodes: List<Summary>, width: Size }
+  claim @width.is_power_of_two() and @nodes.size == 2 * @width
+  claim every node in 1..@width { is_joined(@nodes, node) }
+
+spec fn Tree.row(self) -> [Summary] { @nodes[@width..] }
 
 // Starts with a stretch of zeros at each of the columns.
 pub fn Tree.new(columns: [Int]) -> Tree {
   require columns.size > 0
+  claim result.row().size >= columns.size
+  claim every index, stretch in result.row() {
+    stretch == Summary.of_column(columns[min(index, columns.size - 1)], 0)
+  }
 
   var width: Size = 1
-  while width < columns.size { width *= 2 }
+  while width < columns.size {
+    invariant width.is_power_of_two()
+
+    width *= 2
+  }
 
   // The padding can tie with the last real column, but a tie goes to the left.
   var nodes = List.filled(2 * width, Summary.of_column(columns[columns.size - 1], 0))
   for index, column in columns { nodes[width + index] = Summary.of_column(column, 0) }
-  for node in reverse 1..width { nodes[node] = join(nodes[2 * node], nodes[2 * node + 1]) }
+  for node in reverse 1..width {
+    invariant every above in node..width { is_joined(nodes, above) }
+
+    nodes[node] = join(nodes[2 * node], nodes[2 * node + 1])
+  }
+
   Tree { nodes, width }
 }
 
 // Describes the whole row.
-pub fn Tree.summary(self) -> Summary { @nodes[1] }
+pub fn Tree.summary(self) -> Summary {
+  claim describes(result, @row())
+
+  proof node_describes_its_stretches(@nodes, @width, 1, @width, @width)
+  @nodes[1]
+}
 
 pub fn Tree.set(edit self, index: Size, stretch: Summary) {
   require index < @width
+  claim @row() == (old self).row().with_item_at(index, stretch)
 
   var node = @width + index
   @nodes[node] = stretch
   while node > 1 {
+    invariant every other in 1..@width { other == node / 2 or is_joined(@nodes, other) }
+    invariant @nodes[@width..] == (old self).row().with_item_at(index, stretch)
+
     node /= 2
     @nodes[node] = join(@nodes[2 * node], @nodes[2 * node + 1])
   }
@@ -62,6 +110,10 @@ pub fn Tree.set(edit self, index: Size, stretch: Summary) {
 // Raises the running total from the start of this stretch onward.
 pub fn Tree.add(edit self, index: Size, change: Int) {
   require index < @width
+  claim @row() == (old self).row().with_item_at(index, @row()[index])
+  claim @row()[index].sum == (old self).row()[index].sum + change
+  claim @row()[index].peak == (old self).row()[index].peak + change
+  claim @row()[index].column == (old self).row()[index].column
 
   stretch = @nodes[@width + index]
   @set(index, Summary { ..stretch, sum: stretch.sum + change, peak: stretch.peak + change })

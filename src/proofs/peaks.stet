@@ -1,0 +1,90 @@
+part of peaks
+
+spec fn is_join(joined: Summary, left: Summary, right: Summary) -> Bool {
+  joined.sum == left.sum + right.sum
+    and joined.peak == max(left.peak, left.sum + right.peak)
+    and joined.column == if joined.peak == left.peak { left.column } else { right.column }
+}
+
+spec fn is_joined(nodes: [Summary], node: Int) -> Bool {
+  node >= 1
+    and 2 * node + 1 < nodes.size
+    and is_join(nodes[node], nodes[2 * node], nodes[2 * node + 1])
+}
+
+proof fn peaks_of_joined_rows(left: [Summary], right: [Summary], index: Int) {
+  require 0 <= index < left.size + right.size
+  claim peak_in(left + right, index)
+    == if index < left.size {
+      peak_in(left, index)
+    } else {
+      left.sum(stretch => stretch.sum) + peak_in(right, index - left.size)
+    }
+
+  if index < left.size {
+    prove (left + right)[..index] == left[..index]
+  } else {
+    prove (left + right)[..index] == left + right[..index - left.size]
+  }
+}
+
+proof fn join_describes_both(
+  joined: Summary,
+  a: Summary,
+  b: Summary,
+  left: [Summary],
+  right: [Summary],
+) {
+  require is_join(joined, a, b), describes(a, left), describes(b, right)
+  claim describes(joined, left + right)
+
+  spec row = left + right
+  prove every index in 0..left.size { peak_in(row, index) == peak_in(left, index) } by {
+    peaks_of_joined_rows(left, right, index)
+  }
+
+  prove every index in left.size..row.size {
+    peak_in(row, index) == a.sum + peak_in(right, index - left.size)
+  } by {
+    peaks_of_joined_rows(left, right, index)
+  }
+
+  if joined.peak == a.peak {
+    prove every index in 0..left.size {
+      if first_peaks_in(a, left, index) { first_peaks_in(joined, row, index) }
+    }
+  } else {
+    prove every index in 0..right.size {
+      if first_peaks_in(b, right, index) { first_peaks_in(joined, row, left.size + index) }
+    }
+  }
+}
+
+// The node has `count` stretches under it, which start at the node `first`.
+proof fn node_describes_its_stretches(
+  nodes: [Summary],
+  width: Int,
+  node: Int,
+  first: Int,
+  count: Int,
+) {
+  require nodes.size == 2 * width, every parent in 1..width { is_joined(nodes, parent) }
+  require node >= 1, count.is_power_of_two(), first == node * count
+  require width <= first, first + count <= nodes.size
+  claim describes(nodes[node], nodes[first..first + count])
+  decreases count
+
+  if count == 1 {
+    prove first_peaks_in(nodes[node], nodes[first..first + count], 0)
+  } else {
+    half = count / 2
+    prove count == 2 * half and node < width
+    prove is_joined(nodes, node)
+    node_describes_its_stretches(nodes, width, 2 * node, first, half)
+    node_describes_its_stretches(nodes, width, 2 * node + 1, first + half, half)
+    left = nodes[first..first + half]
+    right = nodes[first + half..first + count]
+    join_describes_both(nodes[node], nodes[2 * node], nodes[2 * node + 1], left, right)
+    prove left + right == nodes[first..first + count]
+  }
+}
