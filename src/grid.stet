@@ -3,7 +3,16 @@
 // A region is a set of positions for the rectangle's corner. Its bound is the value of all the
 // points that the rectangle can reach from there, so no placement in it covers more than that.
 import ./geometry { Area, Point, Shape }
-import ./tables { Cells, Marks, Tally }
+import ./tables { Cells, Marks, Tally, number_at }
+
+spec fn covers(shape: Shape, right: Int, top: Int, point: Point) -> Bool {
+  right - shape.width <= point.x <= right and top - shape.height <= point.y <= top
+}
+
+// The true total of the placement whose top right corner is here.
+spec fn value_covered(points: [Point], shape: Shape, right: Int, top: Int) -> Int {
+  points.sum(point => if covers(shape, right, top, point) { point.value } else { 0 })
+}
 
 pub type Side = Int where 1 <= it <= 1 << 20
 
@@ -16,12 +25,18 @@ fn Axis.new(low: Int, high: Int, bands: Side) -> Axis {
   Axis { start: low, band_width: (high - low) / bands + 1, bands }
 }
 
+spec fn Axis.band_at(self, position: Int) -> Size {
+  if position < @start { 0 } else { min((position - @start) / @band_width, @bands - 1) }
+}
+
 fn Axis.band_of(self, position: Int) -> Size {
+  claim result == @band_at(position)
+
   if position < @start { 0 } else { min((position - @start) / @band_width, @bands - 1) }
 }
 
 // Where the regions are: `side` of them each way, spread over an area.
-pub type Layout { shape: Shape, across: Axis, up: Axis }
+pub type Layout { shape: Shape, across: Axis, up: Axis } where across.bands == up.bands
 
 pub fn Layout.new(shape: Shape, extent: Area, side: Side) -> Layout {
   Layout {
@@ -33,6 +48,15 @@ pub fn Layout.new(shape: Shape, extent: Area, side: Side) -> Layout {
 
 // The regions from which the rectangle can cover the point.
 pub fn Layout.reach(self, point: Point) -> Cells {
+  claim result.fits(@across.bands)
+  claim every right: Int {
+    every top: Int {
+      if covers(@shape, right, top, point) {
+        result.include(@across.band_at(right), @up.band_at(top))
+      }
+    }
+  }
+
   corners = @shape.corners_covering(point)
   Cells {
     left: @across.band_of(corners.left),
@@ -43,15 +67,42 @@ pub fn Layout.reach(self, point: Point) -> Cells {
 }
 
 // Takes in the points, one at a time.
-pub type Grid { layout: Layout, tally: Tally }
+pub type Grid { layout: Layout, tally: Tally, points: ProofOnly<List<Point>> = proof_only([]) }
+  claim @tally.side == @layout.across.bands
+  claim every right: Int {
+    every top: Int {
+      value_covered(@points, @layout.shape, right, top)
+        <= @tally.total_at(@layout.across.band_at(right), @layout.up.band_at(top))
+    }
+  }
 
-pub fn Grid.new(layout: Layout) -> Grid { Grid { layout, tally: Tally(layout.across.bands) } }
+pub fn Grid.new(layout: Layout) -> Grid {
+  claim result.layout == layout and result.points.size == 0
 
-pub fn Grid.add(edit self, point: Point) { @tally.add(@layout.reach(point), point.value) }
+  Grid { layout, tally: Tally(layout.across.bands) }
+}
 
-pub type Bounds { layout: Layout, totals: List<List<Int>> }
+pub fn Grid.add(edit self, point: Point) {
+  claim @layout == old @layout and @points == old @points + [point]
 
-pub fn Grid.bounds(take self) -> Bounds { Bounds { layout: @layout, totals: @tally.totals() } }
+  @tally.add(@layout.reach(point), point.value)
+  @points = proof_only(@points + [point])
+}
+
+pub type Bounds { layout: Layout, totals: List<List<Int>>, points: ProofOnly<List<Point>> }
+  // No placement covers more than its region's bound.
+  claim every right: Int {
+    every top: Int {
+      value_covered(@points, @layout.shape, right, top)
+        <= number_at(@totals, @layout.across.band_at(right), @layout.up.band_at(top))
+    }
+  }
+
+pub fn Grid.bounds(take self) -> Bounds {
+  claim result.layout == old @layout and result.points == old @points
+
+  Bounds { layout: @layout, points: @points, totals: @tally.totals() }
+}
 
 // The column and the row of a region with the highest bound.
 pub fn Bounds.most_promising(self) -> (Int, Int) {
@@ -69,15 +120,40 @@ pub fn Bounds.most_promising(self) -> (Int, Int) {
 
 // The regions that haven't been dismissed.
 pub type Shortlist { layout: Layout, regions: Marks }
+  claim @regions.side == @layout.across.bands
+
+spec fn Shortlist.has_corner(self, right: Int, top: Int) -> Bool {
+  @regions.has(@layout.across.band_at(right), @layout.up.band_at(top))
+}
 
 // Dismisses the regions whose bound is below the best total found. One that could only tie is kept,
 // so that the grid has no say in which of two equal placements wins.
 pub fn Bounds.shortlist(self, best_found: Int) -> Shortlist {
+  claim result.layout == @layout
+
+  // No placement that matches or beats the best found is dismissed.
+  claim every right: Int {
+    every top: Int {
+      if value_covered(@points, @layout.shape, right, top) >= best_found {
+        result.has_corner(right, top)
+      }
+    }
+  }
+
   Shortlist { layout: @layout, regions: Marks.at_least(@totals, @layout.across.bands, best_found) }
 }
 
 // Whether a placement in one of these regions can cover the point.
-pub fn Shortlist.needs(self, point: Point) -> Bool { @regions.count_in(@layout.reach(point)) > 0 }
+pub fn Shortlist.needs(self, point: Point) -> Bool {
+  // A placement that wasn't dismissed keeps all its points.
+  claim every right: Int {
+    every top: Int {
+      if @has_corner(right, top) and covers(@layout.shape, right, top, point) { result }
+    }
+  }
+
+  @regions.count_in(@layout.reach(point)) > 0
+}
 
 pub fn Shortlist.region_count(self) -> Int {
   side = @layout.across.bands
