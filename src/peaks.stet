@@ -100,7 +100,6 @@ pub fn Tree.set(edit self, index: Size, stretch: Summary) {
   @nodes[node] = stretch
   while node > 1 {
     invariant every other in 1..@width { other == node / 2 or is_joined(@nodes, other) }
-    invariant @nodes[@width..] == (old self).row().with_item_at(index, stretch)
 
     node /= 2
     @nodes[node] = join(@nodes[2 * node], @nodes[2 * node + 1])

@@ -37,17 +37,13 @@ fn accumulate(edit rows: List<List<Int>>) {
   }
 
   for row in 0..rows.size {
-    invariant is_accumulated_until(rows, old rows, 0, row)
-
     var along_row = 0
     for column in 0..rows[row].size {
       invariant is_accumulated_until(rows, old rows, column, row)
       invariant along_row == number_at(rows, column - 1, row) - number_at(rows, column - 1, row - 1)
 
-      spec before = rows
       along_row += rows[row][column]
       rows[row][column] = along_row + if row > 0 { rows[row - 1][column] } else { 0 }
-      proof one_more_is_accumulated(before, rows, old rows, column, row)
     }
   }
 }

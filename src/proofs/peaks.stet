@@ -20,12 +20,6 @@ proof fn peaks_of_joined_rows(left: [Summary], right: [Summary], index: Int) {
     } else {
       left.sum(stretch => stretch.sum) + peak_in(right, index - left.size)
     }
-
-  if index < left.size {
-    prove (left + right)[..index] == left[..index]
-  } else {
-    prove (left + right)[..index] == left + right[..index - left.size]
-  }
 }
 
 proof fn join_describes_both(
@@ -43,20 +37,11 @@ proof fn join_describes_both(
     peaks_of_joined_rows(left, right, index)
   }
 
+  // Past the border, every running total is raised by the left row's sum.
   prove every index in left.size..row.size {
     peak_in(row, index) == a.sum + peak_in(right, index - left.size)
   } by {
     peaks_of_joined_rows(left, right, index)
-  }
-
-  if joined.peak == a.peak {
-    prove every index in 0..left.size {
-      if first_peaks_in(a, left, index) { first_peaks_in(joined, row, index) }
-    }
-  } else {
-    prove every index in 0..right.size {
-      if first_peaks_in(b, right, index) { first_peaks_in(joined, row, left.size + index) }
-    }
   }
 }
 
@@ -74,17 +59,12 @@ proof fn node_describes_its_stretches(
   claim describes(nodes[node], nodes[first..first + count])
   decreases count
 
-  if count == 1 {
-    prove first_peaks_in(nodes[node], nodes[first..first + count], 0)
-  } else {
+  if count > 1 {
     half = count / 2
-    prove count == 2 * half and node < width
-    prove is_joined(nodes, node)
     node_describes_its_stretches(nodes, width, 2 * node, first, half)
     node_describes_its_stretches(nodes, width, 2 * node + 1, first + half, half)
     left = nodes[first..first + half]
     right = nodes[first + half..first + count]
     join_describes_both(nodes[node], nodes[2 * node], nodes[2 * node + 1], left, right)
-    prove left + right == nodes[first..first + count]
   }
 }

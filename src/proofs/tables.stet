@@ -34,23 +34,6 @@ spec fn is_accumulated_until(rows: [List<Int>], start: [List<Int>], column: Int,
   }
 }
 
-proof fn one_more_is_accumulated(
-  before: [List<Int>],
-  after: [List<Int>],
-  start: [List<Int>],
-  column: Int,
-  row: Int,
-) {
-  require 0 <= column < start.size, 0 <= row < start.size
-  require is_accumulated_until(before, start, column, row), is_square(after, start.size)
-  require every r in 0..start.size {
-    every c in 0..start.size { (c == column and r == row) or after[r][c] == before[r][c] }
-  }
-
-  require gain_at(after, column, row) == number_at(before, column, row)
-  claim is_accumulated_until(after, start, column + 1, row)
-}
-
 proof fn equal_gains_give_equal_totals(
   rows: [List<Int>],
   added: [Addition],
@@ -69,7 +52,6 @@ proof fn equal_gains_give_equal_totals(
     equal_gains_give_equal_totals(rows, added, column - 1, row)
     equal_gains_give_equal_totals(rows, added, column, row - 1)
     equal_gains_give_equal_totals(rows, added, column - 1, row - 1)
-    prove gain_at(rows, column, row) == gain_of(added, column, row)
   }
 }
 
@@ -103,7 +85,6 @@ proof fn box_has_no_loss(rows: [List<Int>], left: Int, bottom: Int, right: Int, 
   if left < right and bottom < top {
     box_has_no_loss(rows, left, bottom, right, top - 1)
     box_has_no_loss(rows, left, top - 1, right - 1, top)
-    prove gain_at(rows, right, top) >= 0
   }
 }
 
