@@ -1,11 +1,12 @@
 // The framing that the store and the scratch files share.
 //
-// A block is its payload's size (8 bytes), a CRC-32C (4 bytes) and the payload. Each checksum goes
-// on from the one before it, so a block that's lost, repeated or moved is noticed too.
+// A block is its payload's size (8 bytes), a CRC-32C of that size, a CRC-32C of the payload, and
+// the payload. Each payload's checksum goes on from the one before it, so a block that's lost,
+// repeated or moved is noticed too.
 import crc
 import io
 
-const header_size = 12
+const header_size = 16
 
 pub data Damaged { file: Text }
 
@@ -22,6 +23,7 @@ pub fn Position.header_for(edit self, payload: [u8]) -> List<u8> {
   @offset += header_size + payload.size
   var header = List<u8>()
   header.put_le64(u64(payload.size))
+  header.put_le32(crc.crc32c(0, header))
   header.put_le32(@checksum)
   header
 }
@@ -29,6 +31,9 @@ pub fn Position.header_for(edit self, payload: [u8]) -> List<u8> {
 // Reads the next block's payload, and moves past it. The file's blocks stop at the offset `end`.
 pub fn Position.read(edit self, file: io.File, end: Size, edit payload: List<u8>) {
   header = file.read_exact(@offset, header_size) else fail Damaged { file: file.name }
+
+  // A damaged size could ask for as much memory as the file is long.
+  if crc.crc32c(0, header[..8]) != header.load_le32(8) { fail Damaged { file: file.name } }
   start = @offset + header_size
   size = Size.of(header.load_le64(0)) else fail Damaged { file: file.name }
   if size > end - start { fail Damaged { file: file.name } }
@@ -37,6 +42,6 @@ pub fn Position.read(edit self, file: io.File, end: Size, edit payload: List<u8>
   payload.grow_to(size, 0)
   if file.read_at(start, edit payload) < size { fail Damaged { file: file.name } }
   checksum = crc.crc32c(@checksum, payload)
-  if checksum != header.load_le32(8) { fail Damaged { file: file.name } }
+  if checksum != header.load_le32(12) { fail Damaged { file: file.name } }
   self = Position { offset: start + size, checksum }
 }

@@ -51,8 +51,16 @@ test "any flipped bit, any cut and any addition is noticed" {
 
 test "a block that's missing as a whole is noticed" {
   save_all(three, 1)
-  block_size = 12 + bytes.encode(three[0]).size
+  block_size = 16 + bytes.encode(three[0]).size
   start = signature.size + each(0..3) * block_size
   Fs.files["sites"].remove_range(start, start + block_size)
   expect read_all() fails Damaged { .. }
+}
+
+test "a damaged size is noticed before any memory is set aside for it" {
+  save_all(three, 1)
+  Fs.files["sites"][signature.size] += 1
+  var position = first_block, block = List<u8>()
+  expect position.read(io.open("sites"), Fs.files["sites"].size, edit block) fails Damaged { .. }
+  expect block.is_empty()
 }
