@@ -16,7 +16,7 @@ pub data Budget {
 
 pub fn Budget.of(memory: Memory) -> Budget {
   Budget {
-    block_bytes: min(memory / 1024, 64 * 1024),
+    block_bytes: (memory / 1024).clamp(2 * 1024, 64 * 1024),  // Tiny ones waste system calls.
     fan_out: 32,
     sort_bytes: memory / 8,
     strip_columns: min(memory / 256, 16 * 1024),  // A wider strip's tree outgrows the CPU's cache.
