@@ -21,3 +21,24 @@ SPEC.md is a short brief. These choices were made without the owner.
 5. The memory that I allow changes how long a search takes, and never its answer.
 6. A change to the store happens completely or not at all, and lasts once it's reported.
 7. A damaged store is reported, and never gives me an answer.
+
+## Other rules
+- Of equally bad placements, the lowest wins, and then the leftmost. So it has a site on its top
+  edge and one on its right edge. A region that could only tie is kept, to keep that so.
+- There are fewer placements than were asked for if no value is left over. With none at all, `worst`
+  prints "no placement covers any value" and exits with 0.
+- A site worth 0 is listed under the first placement that covers it, but never causes one.
+- A width or a height may be 0. Several sites may share a spot.
+- So that sums fit in 64 bits, coordinates are within ±10^18, sizes are at most 2 × 10^18, and a
+  store's values add up to at most 2^63 - 1.
+- The CSV's columns are found by name, in any order and any case. `kind` is optional, and unknown
+  columns are ignored. Spaces around a cell are dropped.
+- One bad row, or an id that's in the input twice, refuses the whole load. One unknown id refuses
+  the whole removal.
+- Ids and kinds are compared exactly, and ids are sorted by their bytes. Sites are printed just as
+  they're stored, with nothing escaped for a spreadsheet.
+- A site has to pass every filter, and their limits are inclusive. `--within` chooses sites, and the
+  rectangle may stick out of that area.
+- Changes wait their turn. A search doesn't wait, and sees the store as it was when it began.
+- `--memory` is at least 64K, where K, M and G are powers of 1,024. One row of input is always held
+  whole.
