@@ -20,6 +20,6 @@ pub fn Budget.of(memory: Memory) -> Budget {
     fan_out: 32,
     sort_bytes: memory / 8,
     strip_columns: min(memory / 256, 16 * 1024),  // A wider strip's tree outgrows the CPU's cache.
-    grid_side: min((memory / 64).isqrt(), 2048),  // A finer grid costs more time than it saves.
+    grid_side: min((memory / 64).isqrt(), 2048),  // Each placement visits every region.
   }
 }

@@ -2,7 +2,6 @@
 import cli
 import io
 import settings
-
 import ./blocks
 import ./budget { Budget }
 import ./filter { Filter }
