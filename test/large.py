@@ -6,21 +6,12 @@ memory, and few enough positions to try them all.
 """
 import os
 import random
-import subprocess
 from itertools import accumulate
+
+from common import as_csv, crowded, expected_report
 
 MAP_WIDTH, MAP_HEIGHT = 20_000, 20
 SITE_COUNT, PLACEMENTS = 300_000, 3
-HEADER = "id,x,y,value,kind\n"
-
-
-def crowded(*arguments, stdin=""):
-    command = [os.environ["PROGRAM"], "db", *map(str, arguments)]
-    return subprocess.run(command, input=stdin, stdout=subprocess.PIPE, text=True, check=True).stdout
-
-
-def as_csv(sites):
-    return HEADER + "".join(f"{name},{x},{y},{value},\n" for name, x, y, value in sites)
 
 
 def best_corner(sites, width, height):
@@ -38,22 +29,6 @@ def best_corner(sites, width, height):
     return best
 
 
-def expected_report(sites, width, height):
-    sections = []
-    for number in range(1, PLACEMENTS + 1):
-        total, right, top = best_corner(sites, width, height)
-        left, bottom = right - width, top - height
-        within, left_over = [], []
-        for site in sites:
-            is_within = left <= site[1] <= right and bottom <= site[2] <= top
-            (within if is_within else left_over).append(site)
-        sites = left_over
-        position = f"x {left} to {right}, y {bottom} to {top}"
-        heading = f"placement {number}: total {total}, sites {len(within)}, {position}\n"
-        sections.append(heading + as_csv(sorted(within)))
-    return "\n".join(sections)
-
-
 def make_site(rng, number):
     """One site in a hundred is in a town, so the grid prunes at first, and later hardly at all."""
     x = rng.randrange(7_000, 7_100) if number % 100 == 0 else rng.randrange(MAP_WIDTH)
@@ -64,13 +39,15 @@ rng = random.Random(1)
 sites = [make_site(rng, number) for number in range(SITE_COUNT)]
 for half in (sites[::2], sites[1::2]):
     crowded("load", "-", "--memory", "64K", stdin=as_csv(half))
-assert crowded("list") == as_csv(sorted(sites))
+assert crowded("list").stdout == as_csv(sorted(sites))
 
 os.mkdir("scratch")
 for width, height in [(0, 0), (150, 19), (9_000, 7)]:
-    expected = expected_report(sites, width, height)
+    expected = expected_report(
+        sites, width, height, PLACEMENTS, lambda left_over: best_corner(left_over, width, height)
+    )
     query = ["worst", "--width", width, "--height", height, "-n", PLACEMENTS]
     for options in (["--memory", "64K", "--scratch", "scratch"], ["--memory", "2M"], []):
-        assert crowded(*query, *options) == expected, (width, height, options)
+        assert crowded(*query, *options).stdout == expected, (width, height, options)
 
 assert os.listdir("db") == ["sites"] and os.listdir("scratch") == []
