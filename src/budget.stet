@@ -23,3 +23,6 @@ pub fn Budget.of(memory: Memory) -> Budget {
     grid_side: min((memory / 64).isqrt(), 2048),  // Each placement visits every region.
   }
 }
+
+// What the blocks of a merge may add up to. A block runs over by its last record.
+pub fn Budget.merge_bytes(self) -> Int { 2 * @fan_out * @block_bytes }

@@ -58,9 +58,19 @@ fn Sorter.save_batch<T: Sortable>(edit self) {
 
 fn Sorter.merge_newest_runs<T: Sortable>(edit self) {
   newest = @runs.split_off(max(@runs.size - @scratch.budget.fan_out, 0))
-  var merged = Spool<T>(@scratch)
-  merge(newest, (a, b) => a.is_before(b), (_, record) => merged.push(record))
-  @runs.push(merged)
+  @runs.push(merged(@scratch, newest))
+}
+
+fn merged<T: Sortable>(scratch: Scratch, take runs: List<Spool<T>>) -> Spool<T> {
+  // Long records make long blocks, and then fewer runs fit in memory side by side.
+  if runs.size > 3 and runs.sum(run => run.longest_block) > scratch.budget.merge_bytes() {
+    newer = runs.split_off(runs.size / 2)
+    runs = [merged(scratch, runs), merged(scratch, newer)]
+  }
+
+  var output = Spool<T>(scratch)
+  merge(runs, (a, b) => a.is_before(b), (_, record) => output.push(record))
+  output
 }
 
 type Head<T> { record: T, source: Size }

@@ -29,6 +29,7 @@ pub type Spool<T> {
   end: blocks.Position = blocks.Position {},
   tail: List<u8> = [],  // The records that come after the file's.
   pub readonly size: Size = 0,
+  pub readonly longest_block: Size = 0,  // A reader holds one block at a time.
 }
 
 pub fn Spool.new<T>(scratch: Scratch) -> Spool<T> { Spool { scratch } }
@@ -46,7 +47,10 @@ fn Spool.spill(edit self) {
   header = @end.header_for(@tail)
   file.write_at(start, header)
   file.write_at(start + header.size, @tail)
-  @tail.clear()
+  @longest_block = max(@longest_block, @tail.size)
+
+  // Many spools may be waiting to be merged, so they don't keep the room that a long record took.
+  if @tail.size / 2 > @scratch.budget.block_bytes { @tail = List<u8>() } else { @tail.clear() }
 }
 
 // Reads a spool from its start. Several readers can read one spool at their own pace.

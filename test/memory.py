@@ -1,0 +1,59 @@
+#!/usr/bin/env python3
+"""Measures the most memory that each command holds, and compares that with --memory."""
+import os
+import random
+import shutil
+import subprocess
+import sys
+
+from common import HEADER, command
+
+MEGABYTE = 1024  # Sizes are in kilobytes.
+OVERHEAD = 4 * MEGABYTE  # The README's "few megabytes", which include the program itself.
+
+# A child of this script would start with the script's own peak, so a small program has to ask.
+if not shutil.which("time") or subprocess.run(["time", "-f%M", "-opeak", "true"]).returncode != 0:
+    with open(os.environ["SKIP_FILE"], "w") as reason:
+        reason.write("it needs GNU time")
+    sys.exit()
+
+
+def peak_of(arguments, memory):
+    measured = ["time", "-f%M", "-opeak", *command(*arguments.split(), "--memory", f"{memory}K")]
+    subprocess.run(measured, stdout=subprocess.DEVNULL, check=True)
+    with open("peak") as peak:
+        return int(peak.read())
+
+
+def check(commands, memories):
+    for memory in memories:
+        for arguments in commands:
+            peak = peak_of(arguments, memory)
+            assert peak <= memory + OVERHEAD, f"`{arguments}` used {peak}K with --memory {memory}K"
+
+
+def write_sites(count, kind):
+    """The sites are spread evenly, which leaves the grid little to dismiss."""
+    rng = random.Random(3)
+    with open("sites.csv", "w") as file:
+        file.write(HEADER)
+        for number in rng.sample(range(count), count):
+            x, y, value = (rng.randrange(10**7) for _ in range(3))
+            file.write(f"P{number},{x},{y},{value},{kind}\n")
+
+
+LOAD = "load sites.csv"
+SMALL = "worst --width 30000 --height 30000 -n 2"
+WHOLE_MAP = "worst --width 10000000 --height 10000000"  # It sweeps and lists every site.
+
+write_sites(400_000, "home")
+check([LOAD, SMALL, WHOLE_MAP, "list", "remove P7"], [64, 4 * MEGABYTE, 16 * MEGABYTE, 64 * MEGABYTE])
+
+# That only shows something if these sites would take far more when nothing holds them back.
+for arguments in [LOAD, SMALL, WHOLE_MAP]:
+    assert peak_of(arguments, 1024 * MEGABYTE) > 16 * MEGABYTE + OVERHEAD, arguments
+
+# Long rows are held whole, but only a few at a time.
+shutil.rmtree("db")
+write_sites(300, "k" * 100_000)
+check([LOAD, WHOLE_MAP], [64, 4 * MEGABYTE])
