@@ -46,7 +46,7 @@ pub fn Query.run(self, sites: SiteFile, scratch: Scratch) -> Answer {
   var listing = Sorter<Listed>(scratch)
   sites.each(site => {
     if not @filter.admits(site) { return }
-    placement = findings.find_where(found => found.placement.area.has(site.x, site.y)) else return
+    placement = placement_of(site, findings) else return
     site_counts[placement] += 1
     totals[placement] += site.value
     if @lists_sites { listing.push(Listed { placement, site }) }
@@ -59,12 +59,22 @@ pub fn Query.run(self, sites: SiteFile, scratch: Scratch) -> Answer {
   Answer { findings, site_counts, listing: if @lists_sites { listing.finish() } else { none } }
 }
 
+// A site belongs to the first placement that covers it.
+fn placement_of(site: Site, findings: [Finding]) -> Int? {
+  findings.find_where(found => found.placement.area.has(site.x, site.y))
+}
+
 pub fn Answer.write<E>(self, print: fn([u8]) fails E) {
   if @findings.is_empty() { print("no placement covers any value\n") }
 
   listing = @listing else {
     for index in 0..@findings.size { print(@heading(index)) }
     return
+  }
+
+  // Reading the rows twice also finds a damaged scratch file before part of a report is printed.
+  if not @agrees_with(listing) {
+    panic("the rows to be printed don't agree with their headings")
   }
 
   // Every placement has a site, so each gets its heading.
@@ -77,6 +87,29 @@ pub fn Answer.write<E>(self, print: fn([u8]) fails E) {
     }
 
     print(site_csv.row_of(listed.site))
+  }
+}
+
+// Whether each row is under its own placement just once, and they give the headings' numbers.
+fn Answer.agrees_with(self, listing: Spool<Listed>) -> Bool {
+  var site_counts = List.filled(@findings.size, 0), totals = List.filled(@findings.size, 0)
+  var previous: Listed? = none
+  for listed in listing.reader() {
+    if placement_of(listed.site, @findings) != listed.placement { return false }
+    if previous is some(above) and not listed.follows(above) { return false }
+    site_counts[listed.placement] += 1
+    totals[listed.placement] += listed.site.value
+    previous = listed
+  }
+
+  site_counts == @site_counts and totals == @findings.map(found => found.placement.total)
+}
+
+fn Listed.follows(self, above: Listed) -> Bool {
+  if @placement == above.placement {
+    @site.id > above.site.id
+  } else {
+    @placement > above.placement
   }
 }
 
