@@ -17,6 +17,12 @@ Int is Sortable {
   fn footprint(self) -> Int { 8 }
 }
 
+pub spec fn is_in_order<T: Sortable>(records: [T]) -> Bool {
+  every later in 0..records.size {
+    every earlier in 0..later { not records[later].is_before(records[earlier]) }
+  }
+}
+
 pub type Sorter<T> {
   scratch: Scratch,
   batch: List<T> = [],

@@ -29,14 +29,23 @@ pub type Spool<T> {
   end: blocks.Position = blocks.Position {},
   tail: List<u8> = [],  // The records that come after the file's.
   pub readonly size: Size = 0,
-  pub readonly longest_block: Size = 0,  // A reader holds one block at a time.
+  pub readonly longest_block: Size = 0,                       // A reader holds one block at a time.
+  pub readonly records: ProofOnly<List<T>> = proof_only([]),  // All that were pushed.
+}
+  claim @records.size == @size
+
+pub fn Spool.new<T>(scratch: Scratch) -> Spool<T> {
+  claim result.records.is_empty()
+
+  Spool { scratch }
 }
 
-pub fn Spool.new<T>(scratch: Scratch) -> Spool<T> { Spool { scratch } }
-
 pub fn Spool.push<T: Record>(edit self, record: T) {
+  claim if succeeds { identical(@records, old @records + [record]) }
+
   record.put(edit @tail)
   @size += 1
+  @records = proof_only(@records + [record])
   if @tail.size >= @scratch.budget.block_bytes { @spill() }
 }
 
@@ -61,15 +70,49 @@ pub type Reader<T> {
   at: Int = 0,
   unread: Size,
 }
+  claim @unread <= @spool.size
 
-pub fn Spool.reader(self) -> Reader<T> { Reader { spool: self, unread: @size } }
+pub spec fn Reader.records(self) -> [T] { @spool.records }
+
+// How many of them it has returned.
+pub spec fn Reader.done(self) -> Int { @spool.size - @unread }
+
+pub fn Spool.reader(self) -> Reader<T> {
+  claim identical(result.records(), @records) and result.done() == 0
+
+  Reader { spool: self, unread: @size }
+}
+
+// Every record read so far was the one that was pushed in its place. A proof can't know that of a
+// disk, so this is the condition of every claim about spilled data. Checksums and tests back it up.
+pub spec fn reads_back() -> Bool {
+  every note_read(is_right) returned _ { is_right }
+}
+
+fn note_read(_is_right: ProofOnly<Bool>) {}
 
 pub Reader<T: Record + Owned> is Iterator {
   fn next(edit self) -> T? fails blocks.Damaged | io.Error {
+    spec index = (old self).done()
+    claim identical(@records(), (old self).records())
+    claim if succeeds { (result is none) == (index == @records().size) }
+    claim if succeeds { @done() == min(index + 1, @records().size) }
+    claim if succeeds and reads_back() and result is some(record) {
+      identical(record, @records()[index])
+    }
+
+    // Only a wrong record makes that condition false, or else the claims that have it would be
+    // empty.
+    claim if succeeds and not reads_back() {
+      result is some(record) and not identical(record, @records()[index])
+    }
+
     if @unread == 0 { return none }
     if @at == @block.size { @load_block() }
+    record = T.get(@block, edit @at)
+    note_read(proof_only(identical(record, @records()[@done()])))
     @unread -= 1
-    T.get(@block, edit @at)
+    record
   }
 }
 

@@ -9,8 +9,8 @@
 // one, so the running total carries it across every border in between.
 import ./geometry { Placement, Point, Shape }
 import ./peaks { Summary }
-import ./sorter { Sorter }
-import ./spool { Record, Scratch, Spool }
+import ./sorter { Sorter, is_in_order }
+import ./spool { Record, Scratch, Spool, reads_back }
 
 // Collects the points, in any order.
 pub type Sweep { scratch: Scratch, shape: Shape, xs: Sorter<Int>, points: Sorter<Point> }
@@ -44,9 +44,27 @@ pub fn Sweep.best(take self) -> Placement? {
   best
 }
 
+spec fn is_rising(numbers: [Int]) -> Bool {
+  every later in 0..numbers.size {
+    every earlier in 0..later { numbers[earlier] < numbers[later] }
+  }
+}
+
 fn without_repeats(scratch: Scratch, sorted: Spool<Int>) -> Spool<Int> {
+  claim if succeeds and reads_back() and is_in_order(sorted.records) {
+    is_rising(result.records) and every x: Int { result.records.has(x) == sorted.records.has(x) }
+  }
+
   var distinct = Spool<Int>(scratch), previous: Int? = none
   for number in sorted.reader() {
+    invariant _rest.records() == sorted.records and previous == distinct.records.last()
+    invariant if reads_back() and is_in_order(sorted.records) {
+      seen = sorted.records[.._rest.done()]
+      is_rising(distinct.records)
+        and previous == seen.last()
+        and every x: Int { distinct.records.has(x) == seen.has(x) }
+    }
+
     if previous != number { distinct.push(number) }
     previous = number
   }
