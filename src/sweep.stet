@@ -8,9 +8,10 @@
 // place of columns. A point adds its value in one strip and takes it back in the same or a later
 // one, so the running total carries it across every border in between.
 import ./geometry { Placement, Point, Shape }
-import ./peaks { Summary }
+import ./history { History, Level }
+import ./peaks
 import ./sorter { Sorter, is_in_order }
-import ./spool { Record, Scratch, Spool, reads_back }
+import ./spool { Scratch, Spool, reads_back }
 
 // Collects the points, in any order.
 pub type Sweep { scratch: Scratch, shape: Shape, xs: Sorter<Int>, points: Sorter<Point> }
@@ -176,48 +177,4 @@ fn sweep_strip(scratch: Scratch, shape: Shape, strip: Strip) -> Spool<Level> {
 fn column_index(after: Int, columns: [Int], x: Int) -> Size? {
   index = columns.partition_point(column => column < x)
   if x > after and index < columns.size { index } else { none }
-}
-
-// A strip's summary while the rectangle's top edge is at `top`, or above it until the next level.
-data Level { top: Int, summary: Summary }
-
-// Saves a strip's levels. It keeps only the last summary at each height, since the earlier ones
-// have some of that height's changes missing, and only if that differs from the one below.
-type History { levels: Spool<Level>, saved: Summary, latest: Level }
-
-fn History.new(scratch: Scratch, empty: Summary) -> History {
-  History {
-    levels: Spool<Level>(scratch),
-    saved: empty,
-    latest: Level { top: Int.min_value(), summary: empty },
-  }
-}
-
-fn History.note(edit self, top: Int, summary: Summary) {
-  if top != @latest.top { @save_latest() }
-  @latest = Level { top, summary }
-}
-
-fn History.save_latest(edit self) {
-  if @latest.summary == @saved { return }
-  @levels.push(@latest)
-  @saved = @latest.summary
-}
-
-fn History.finish(take self) -> Spool<Level> {
-  @save_latest()
-  take @levels
-}
-
-Level is Record {
-  fn put(self, edit out: List<u8>) {
-    for number in [@top, @summary.sum, @summary.peak, @summary.column] { number.put(edit out) }
-  }
-
-  fn get(block: [u8], edit at: Int) -> Level {
-    top = Int.get(block, edit at)
-    sum = Int.get(block, edit at)
-    peak = Int.get(block, edit at)
-    Level { top, summary: Summary { sum, peak, column: Int.get(block, edit at) } }
-  }
 }

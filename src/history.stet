@@ -1,0 +1,96 @@
+// Saves how a strip's summary changes as the rectangle moves up.
+import ./peaks { Summary }
+import ./spool { Record, Scratch, Spool }
+
+// A strip's summary while the rectangle's top edge is at `top`, or above it until the next level.
+pub data Level { top: Int, summary: Summary }
+
+pub spec fn are_rising(levels: [Level]) -> Bool {
+  every later in 0..levels.size {
+    every earlier in 0..later { levels[earlier].top < levels[later].top }
+  }
+}
+
+// What some saved levels say of a height. Below them all, the strip is empty.
+pub spec fn summary_at(levels: [Level], empty: Summary, top: Int) -> Summary {
+  highest = levels.last() else return empty
+  if highest.top <= top {
+    highest.summary
+  } else {
+    summary_at(levels[..levels.size - 1], empty, top)
+  }
+}
+
+// Saves a strip's levels. It keeps only the last summary at each height, since the earlier ones
+// have some of that height's changes missing, and only if that differs from the one below.
+pub type History {
+  levels: Spool<Level>,
+  saved: Summary,
+  pub readonly latest: Level,
+  pub readonly empty: ProofOnly<Summary>,
+}
+
+// This holds for as long as heights are noted in order.
+pub spec fn History.is_valid(self) -> Bool {
+  are_rising(@levels.records)
+    and (every level in @levels.records { level.top < @latest.top })
+    and @saved == (@levels.records.last()?.summary else @empty)
+}
+
+pub spec fn History.at(self, top: Int) -> Summary {
+  if top >= @latest.top { @latest.summary } else { summary_at(@levels.records, @empty, top) }
+}
+
+pub fn History.new(scratch: Scratch, empty: Summary) -> History {
+  claim result.is_valid() and result.empty == empty
+  claim result.latest == Level { top: Int.min_value(), summary: empty }
+
+  History {
+    levels: Spool<Level>(scratch),
+    saved: empty,
+    latest: Level { top: Int.min_value(), summary: empty },
+    empty: proof_only(empty),
+  }
+}
+
+pub fn History.note(edit self, top: Int, summary: Summary) {
+  claim if succeeds { @latest == Level { top, summary } and @empty == old @empty }
+  claim if succeeds and (old self).is_valid() and top >= old @latest.top {
+    @is_valid() and every lower: Int {
+      if lower < top { @at(lower) == (old self).at(lower) }
+    }
+  }
+
+  if top != @latest.top { @save_latest() }
+  @latest = Level { top, summary }
+}
+
+fn History.save_latest(edit self) {
+  if @latest.summary == @saved { return }
+  @levels.push(@latest)
+  @saved = @latest.summary
+}
+
+pub fn History.finish(take self) -> Spool<Level> {
+  claim if succeeds and (old self).is_valid() {
+    are_rising(result.records) and every top: Int {
+      summary_at(result.records, old @empty, top) == (old self).at(top)
+    }
+  }
+
+  @save_latest()
+  take @levels
+}
+
+pub Level is Record {
+  fn put(self, edit out: List<u8>) {
+    for number in [@top, @summary.sum, @summary.peak, @summary.column] { number.put(edit out) }
+  }
+
+  fn get(block: [u8], edit at: Int) -> Level {
+    top = Int.get(block, edit at)
+    sum = Int.get(block, edit at)
+    peak = Int.get(block, edit at)
+    Level { top, summary: Summary { sum, peak, column: Int.get(block, edit at) } }
+  }
+}
