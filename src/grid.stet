@@ -2,17 +2,9 @@
 //
 // A region is a set of positions for the rectangle's corner. Its bound is the value of all the
 // points that the rectangle can reach from there, so no placement in it covers more than that.
+import ./coverage { covers, value_covered }
 import ./geometry { Area, Point, Shape }
 import ./tables { Cells, Marks, Tally, number_at }
-
-spec fn covers(shape: Shape, right: Int, top: Int, point: Point) -> Bool {
-  right - shape.width <= point.x <= right and top - shape.height <= point.y <= top
-}
-
-// The true total of the placement whose top right corner is here.
-spec fn value_covered(points: [Point], shape: Shape, right: Int, top: Int) -> Int {
-  points.sum(point => if covers(shape, right, top, point) { point.value } else { 0 })
-}
 
 pub type Side = Int where 1 <= it <= 1 << 20
 

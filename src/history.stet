@@ -43,6 +43,7 @@ pub spec fn History.at(self, top: Int) -> Summary {
 
 pub fn History.new(scratch: Scratch, empty: Summary) -> History {
   claim result.is_valid() and result.empty == empty
+  claim every top: Int { result.at(top) == empty }
   claim result.latest == Level { top: Int.min_value(), summary: empty }
 
   History {

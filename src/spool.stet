@@ -77,6 +77,13 @@ pub spec fn Reader.records(self) -> [T] { @spool.records }
 // How many of them it has returned.
 pub spec fn Reader.done(self) -> Int { @spool.size - @unread }
 
+// `next` was its last result: the record at this index, or none if that's the end.
+pub spec fn Reader.has_peeked(self, index: Int, next: T?) -> Bool {
+  0 <= index <= @records().size
+    and @done() == min(index + 1, @records().size)
+    and identical(next, @records().get(index))
+}
+
 pub fn Spool.reader(self) -> Reader<T> {
   claim identical(result.records(), @records) and result.done() == 0
 
@@ -114,6 +121,21 @@ pub Reader<T: Record + Owned> is Iterator {
     @unread -= 1
     record
   }
+}
+
+// Reads all the records into memory.
+pub fn Spool.list<T: Record + Owned>(self) -> List<T> {
+  claim if succeeds and reads_back() { identical(result, @records) }
+
+  var records = List<T>()
+  for record in @reader() {
+    invariant identical(_rest.records(), @records)
+    invariant if reads_back() { identical(records, @records[.._rest.done()]) }
+
+    records.push(record)
+  }
+
+  records
 }
 
 fn Reader.load_block(edit self) {

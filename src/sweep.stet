@@ -7,9 +7,12 @@
 // how its summary changes with height. Merging those is the same sweep again, with whole strips in
 // place of columns. A point adds its value in one strip and takes it back in the same or a later
 // one, so the running total carries it across every border in between.
+part proofs/strip
+
+import ./coverage { value_covered }
 import ./geometry { Placement, Point, Shape }
-import ./history { History, Level }
-import ./peaks
+import ./history { History, Level, are_rising, summary_at }
+import ./peaks { Summary, Tree, describes, peak_in }
 import ./sorter { Sorter, is_in_order }
 import ./spool { Scratch, Spool, reads_back }
 
@@ -91,6 +94,44 @@ type Strip {
   points: Spool<Point>,  // Those with a step in this strip, lowest first.
 }
 
+// A strip as the claims see it.
+spec data Span { shape: Shape, after: Int, columns: List<Int>, points: List<Point> }
+
+spec fn Strip.span(self, shape: Shape) -> Span {
+  Span { shape, after: @after, columns: @columns.records, points: @points.records }
+}
+
+spec fn Span.is_valid(self) -> Bool {
+  @columns.size > 0 and @after < @columns[0] and is_rising(@columns) and is_in_order(@points)
+}
+
+spec fn Span.end(self) -> Int { @columns.last() else @after }
+
+// How much more the rectangle covers with its corner at x than just left of the strip.
+spec fn Span.gain(self, x: Int, top: Int) -> Int {
+  value_covered(@points, @shape, x, top) - value_covered(@points, @shape, @after, top)
+}
+
+// The summary has the gain at the last column, the highest gain, and the first column with that.
+spec fn Span.has_summary(self, top: Int, summary: Summary) -> Bool {
+  opaque
+
+  summary.sum == @gain(@end(), top)
+    and @columns.has(summary.column)
+    and summary.peak == @gain(summary.column, top)
+    and every x in @columns {
+      if x < summary.column { @gain(x, top) < summary.peak } else { @gain(x, top) <= summary.peak }
+    }
+}
+
+// The levels give the true summary at every height.
+spec fn Strip.has_levels(self, shape: Shape, levels: [Level]) -> Bool {
+  first = @columns.records.first() else return false
+  are_rising(levels) and every top: Int {
+    @span(shape).has_summary(top, summary_at(levels, Summary.of_column(first, 0), top))
+  }
+}
+
 // Returns how the strip's summary changes as the rectangle moves up.
 fn levels_of(scratch: Scratch, shape: Shape, take strip: Strip) -> Spool<Level> {
   if strip.columns.size <= scratch.budget.strip_columns {
@@ -104,7 +145,7 @@ fn levels_of(scratch: Scratch, shape: Shape, take strip: Strip) -> Spool<Level> 
     saved.push(levels_of(scratch, shape, part))
   }
 
-  var tree = peaks.Tree(first_columns), history = History(scratch, tree.summary())
+  var tree = Tree(first_columns), history = History(scratch, tree.summary())
   sorter.merge(
     saved,
     (a, b) => a.top < b.top,
@@ -146,35 +187,107 @@ fn divide(scratch: Scratch, shape: Shape, take strip: Strip) -> List<Strip> {
 
 // Only the strip's columns are held in memory, however many points it has.
 fn sweep_strip(scratch: Scratch, shape: Shape, strip: Strip) -> Spool<Level> {
-  columns = strip.columns.reader().list()
-  var tree = peaks.Tree(columns), history = History(scratch, tree.summary())
+  claim if succeeds and reads_back() and strip.span(shape).is_valid() {
+    strip.has_levels(shape, result.records)
+  }
+
+  spec span = strip.span(shape)
+  columns = strip.columns.list()
+  var tree = Tree(columns), history = History(scratch, tree.summary())
+  proof peaks.zeros_peak_at_once(history.empty, tree.stretches())
 
   // Points leave the rectangle in the order that they entered it.
   var entering = strip.points.reader(), leaving = strip.points.reader()
   var next_in = entering.next(), next_out = leaving.next()
+  spec var entered = 0
+  spec var left = 0
   while next_out is some(oldest) {
+    spec is_sound = reads_back() and span.is_valid()
+    spec latest = history.latest
+
+    invariant if reads_back() { columns == span.columns }
+    invariant is_row_of(tree.stretches(), columns)
+    invariant history.empty == Summary.of_column(columns[0], 0)
+    invariant if reads_back() {
+      entering.has_peeked(entered, next_in) and leaving.has_peeked(left, next_out)
+    }
+
+    invariant entering.records() == span.points and leaving.records() == span.points
+    invariant if is_sound { span.is_steady(left, entered, latest.top, latest.top) }
+    invariant if is_sound {
+      span.is_held_in(tree.stretches(), span.points[left..entered])
+    }
+
+    invariant describes(latest.summary, tree.stretches())
+    invariant if is_sound { history.is_valid() }
+    invariant if is_sound { span.is_summarized_below(history, latest.top) }
+
+    spec (was_left, was_entered) = (left, entered)
     var point = oldest, top = shape.corners_covering(oldest).top + 1, sign = -1
     if next_in is some(newest) and newest.y < top {
       (point, top, sign) = (newest, newest.y, 1)
       next_in = entering.next()
+      spec entered += 1
     } else {
       next_out = leaving.next()
+      spec left += 1
     }
 
-    for step in steps_of(shape, point) {
-      if column_index(strip.after, columns, step.x) is some(index) {
-        tree.add(index, sign * step.change)
-      }
+    proof if reads_back() and span.is_valid() {
+      summary_lasts(span, tree.stretches(), history, was_left, was_entered, top)
     }
 
+    add_point(edit tree, shape, strip.after, columns, point, sign)
     history.note(top, tree.summary())
+  }
+
+  proof if reads_back() and span.is_valid() {
+    summary_lasts(span, tree.stretches(), history, left, entered, Int.max_value() + 1)
   }
 
   history.finish()
 }
 
+// With a sign of -1, it takes the point out again.
+fn add_point(edit tree: Tree, shape: Shape, after: Int, columns: [Int], point: Point, sign: Int) {
+  proved require is_row_of(tree.stretches(), columns), sign == 1 or sign == -1
+  claim is_row_of(tree.stretches(), columns)
+  claim if is_rising(columns) and after < columns[0] {
+    every index in 0..columns.size {
+      share = share_of(point, shape, after, columns[index])
+      peak_in(tree.stretches(), index)
+        == peak_in((old tree).stretches(), index) + if sign == 1 { share } else { -share }
+    }
+  }
+
+  [rise, fall] = steps_of(shape, point)
+  add_step(edit tree, after, columns, rise.x, sign * rise.change)
+  add_step(edit tree, after, columns, fall.x, sign * fall.change)
+}
+
+fn add_step(edit tree: Tree, after: Int, columns: [Int], x: Int, change: Int) {
+  proved require is_row_of(tree.stretches(), columns)
+  claim is_row_of(tree.stretches(), columns)
+  claim if is_rising(columns) {
+    every index in 0..columns.size {
+      peak_in(tree.stretches(), index)
+        == peak_in((old tree).stretches(), index)
+          + if after < x <= columns[index] { change } else { 0 }
+    }
+  }
+
+  if column_index(after, columns, x) is some(index) { tree.add(index, change) }
+}
+
 // Finds the first of the rising columns that isn't left of x, unless x is outside their strip.
 fn column_index(after: Int, columns: [Int], x: Int) -> Size? {
+  claim if result is some(index) { index < columns.size }
+  claim if is_rising(columns) {
+    every other in 0..columns.size {
+      (after < x <= columns[other]) == (result is some(index) and index <= other)
+    }
+  }
+
   index = columns.partition_point(column => column < x)
   if x > after and index < columns.size { index } else { none }
 }

@@ -68,3 +68,22 @@ proof fn node_describes_its_stretches(
     join_describes_both(nodes[node], nodes[2 * node], nodes[2 * node + 1], left, right)
   }
 }
+
+proof fn padding_never_wins(summary: Summary, row: [Summary], count: Int) {
+  require describes(summary, row), 1 <= count <= row.size
+  require every index in count..row.size { row[index].sum == 0 and row[index].peak == 0 }
+  claim if row[count - 1].peak >= row[count - 1].sum { describes(summary, row[..count]) }
+
+  prove every index in 0..count { peak_in(row[..count], index) == peak_in(row, index) }
+  prove every index in count..row.size {
+    peak_in(row, index) == peak_in(row, count - 1) - row[count - 1].peak + row[count - 1].sum
+  }
+}
+
+pub proof fn zeros_peak_at_once(summary: Summary, row: [Summary]) {
+  require describes(summary, row), every stretch in row { stretch.sum == 0 and stretch.peak == 0 }
+  claim every index in 0..row.size { peak_in(row, index) == 0 }
+  claim summary == Summary.of_column(row[0].column, 0)
+
+  prove peak_in(row, 0) == 0
+}
