@@ -7,7 +7,7 @@
 // how its summary changes with height. Merging those is the same sweep again, with whole strips in
 // place of columns. A point adds its value in one strip and takes it back in the same or a later
 // one, so the running total carries it across every border in between.
-part proofs/strip
+part proofs/divide, proofs/strip
 
 import ./coverage { value_covered }
 import ./geometry { Placement, Point, Shape }
@@ -158,15 +158,100 @@ fn levels_of(scratch: Scratch, shape: Shape, take strip: Strip) -> Spool<Level> 
   history.finish()
 }
 
+spec fn Strip.end(self) -> Int { @columns.records.last() else @after }
+spec fn Strip.has(self, x: Int) -> Bool { @after < x <= @end() }
+
+// Where the first `count` parts end.
+spec fn border(after: Int, parts: [Strip], count: Int) -> Int {
+  if 0 < count <= parts.size { parts[count - 1].end() } else { after }
+}
+
+spec fn are_side_by_side(after: Int, parts: [Strip]) -> Bool {
+  every index, part in parts {
+    part.after == border(after, parts, index) and part.after < part.end()
+  }
+}
+
+// The parts leave no gap, and each has just the columns that fall in it.
+spec fn is_cut(after: Int, columns: [Int], parts: [Strip]) -> Bool {
+  are_side_by_side(after, parts)
+    and border(after, parts, parts.size) == (columns.last() else after)
+    and every part in parts { is_stretch_of(columns, part.after, part.columns.records) }
+}
+
+spec fn is_stretch_of(columns: [Int], after: Int, stretch: [Int]) -> Bool {
+  end = stretch.last() else return false
+  is_rising(stretch) and every x: Int { stretch.has(x) == (columns.has(x) and after < x <= end) }
+}
+
+spec fn with_steps_between(points: [Point], shape: Shape, after: Int, end: Int) -> [Point] {
+  points.filter(point => after < point.x <= end or after < point.x + shape.width + 1 <= end)
+}
+
+spec fn Span.is_divided_into(self, parts: [Strip]) -> Bool {
+  is_cut(@after, @columns, parts) and every part in parts {
+    part.points.records == with_steps_between(@points, @shape, part.after, part.end())
+  }
+}
+
 // Cuts a strip into narrower ones, which may have to be cut again.
 fn divide(scratch: Scratch, shape: Shape, take strip: Strip) -> List<Strip> {
-  columns_each =
-    max(scratch.budget.strip_columns, strip.columns.size.ceil_div(scratch.budget.fan_out))
+  claim if succeeds and reads_back() and strip.span(shape).is_valid() {
+    strip.span(shape).is_divided_into(result)
+  }
+
+  // Each of the strip's steps falls in exactly one part, and no other step falls in any.
+  claim every x: Int {
+    if succeeds and reads_back() and strip.span(shape).is_valid() {
+      result.count(part => part.has(x)) == if strip.has(x) { 1 } else { 0 }
+    }
+  } by {
+    falls_in_one_part(strip.after, result, result.size, x)
+  }
+
+  var (parts, last_columns) = cut_columns(scratch, strip.after, strip.columns)
+  spec empty_parts = parts
+  for point in strip.points.reader() {
+    invariant _rest.records() == strip.points.records
+    invariant have_same_columns(parts, empty_parts)
+    invariant if reads_back() and strip.span(shape).is_valid() {
+      every part in parts {
+        part.points.records
+          == with_steps_between(strip.points.records[.._rest.done()], shape, part.after, part.end())
+      }
+    }
+
+    deal(edit parts, strip.after, last_columns, shape, point)
+  }
+
+  parts
+}
+
+// Returns parts that have no points yet, and the last column of each.
+fn cut_columns(scratch: Scratch, after: Int, columns: Spool<Int>) -> (List<Strip>, List<Int>) {
+  spec are_valid = is_rising(columns.records) and every x in columns.records { after < x }
+  claim if succeeds {
+    end_at(result.0, result.1) and every part in result.0 { part.points.size == 0 }
+  }
+
+  claim if succeeds and reads_back() and are_valid { is_cut(after, columns.records, result.0) }
+
+  columns_each = max(scratch.budget.strip_columns, columns.size.ceil_div(scratch.budget.fan_out))
   var parts = List<Strip>(), last_columns = List<Int>()
-  for column in strip.columns.reader() {
+  for column in columns.reader() {
+    invariant _rest.records() == columns.records
+    invariant end_at(parts, last_columns) and every part in parts { part.points.size == 0 }
+    invariant if reads_back() and are_valid {
+      is_cut(after, columns.records[.._rest.done()], parts)
+    }
+
     if parts.is_empty() or parts[parts.size - 1].columns.size == columns_each {
-      after = last_columns.last() else strip.after
-      parts.push(Strip { after, columns: Spool<Int>(scratch), points: Spool<Point>(scratch) })
+      parts.push(Strip {
+        after: last_columns.last() else after,
+        columns: Spool<Int>(scratch),
+        points: Spool<Point>(scratch),
+      })
+
       last_columns.push(column)
     }
 
@@ -174,15 +259,28 @@ fn divide(scratch: Scratch, shape: Shape, take strip: Strip) -> List<Strip> {
     last_columns[parts.size - 1] = column
   }
 
-  for point in strip.points.reader() {
-    [rise, fall] = steps_of(shape, point)
-    first = column_index(strip.after, last_columns, rise.x)
-    second = column_index(strip.after, last_columns, fall.x)
-    if first is some(index) { parts[index].points.push(point) }
-    if second is some(index) and second != first { parts[index].points.push(point) }
+  (parts, last_columns)
+}
+
+// Gives the point to each part that has one of its steps.
+fn deal(edit parts: List<Strip>, after: Int, last_columns: [Int], shape: Shape, point: Point) {
+  claim if succeeds { have_same_columns(parts, old parts) }
+  claim if succeeds and are_side_by_side(after, old parts) and end_at(old parts, last_columns) {
+    every index, part in old parts {
+      parts[index].points.records
+        == part.points.records + with_steps_between([point], shape, part.after, part.end())
+    }
   }
 
-  parts
+  proof if are_side_by_side(after, parts) and end_at(parts, last_columns) {
+    last_columns_rise(after, parts, last_columns)
+  }
+
+  [rise, fall] = steps_of(shape, point)
+  first = column_index(after, last_columns, rise.x)
+  second = column_index(after, last_columns, fall.x)
+  if first is some(index) { parts[index].points.push(point) }
+  if second is some(index) and second != first { parts[index].points.push(point) }
 }
 
 // Only the strip's columns are held in memory, however many points it has.
