@@ -1,5 +1,6 @@
 // Saves how a strip's summary changes as the rectangle moves up.
 import ./peaks { Summary }
+import ./sorter { Sortable }
 import ./spool { Record, Scratch, Spool }
 
 // A strip's summary while the rectangle's top edge is at `top`, or above it until the next level.
@@ -94,4 +95,10 @@ pub Level is Record {
     peak = Int.get(block, edit at)
     Level { top, summary: Summary { sum, peak, column: Int.get(block, edit at) } }
   }
+}
+
+pub Level is Sortable {
+  fn is_before(self, other: Level) -> Bool { @top < other.top }
+  fn sort_all(edit records: [Level]) { records.sort_by_int(level => level.top) }
+  fn footprint(self) -> Int { 32 }
 }

@@ -1,4 +1,5 @@
 // A stable merge sort for more records than fit in memory.
+import ./merge { Merge }
 import ./spool { Record, Scratch, Spool }
 
 pub trait Sortable: Record + Owned {
@@ -74,40 +75,7 @@ fn merged<T: Sortable>(scratch: Scratch, take runs: List<Spool<T>>) -> Spool<T> 
     runs = [merged(scratch, runs), merged(scratch, newer)]
   }
 
-  var output = Spool<T>(scratch)
-  merge(runs, (a, b) => a.is_before(b), (_, record) => output.push(record))
+  var output = Spool<T>(scratch), merge = Merge(runs)
+  while merge.next() is some((_, record)) { output.push(record) }
   output
-}
-
-type Head<T> { record: T, source: Size }
-
-fn comes_first<T>(a: Head<T>, b: Head<T>, is_before: fn(T, T) -> Bool) -> Bool {
-  if a.source < b.source {
-    not is_before(b.record, a.record)
-  } else {
-    is_before(a.record, b.record)
-  }
-}
-
-// Visits the records of sorted spools in order, each with its spool's index.
-pub fn merge<T: Record + Owned, E>(
-  spools: [Spool<T>],
-  is_before: fn(T, T) -> Bool,
-  visit: fn(Size, T) fails E,
-) {
-  var readers = spools.map(each_spool => each_spool.reader()), heads = Heap<Head<T>>()
-  for source in 0..readers.size {
-    record = readers[source].next() else continue
-    heads.push(Head { record, source }, (a, b) => comes_first(a, b, is_before))
-  }
-
-  while heads.peek() is some(head) {
-    source = head.source
-    visit(source, head.record)
-    if readers[source].next() is some(record) {
-      _ = heads.replace_first(Head { record, source }, (a, b) => comes_first(a, b, is_before))
-    } else {
-      _ = heads.pop((a, b) => comes_first(a, b, is_before))
-    }
-  }
 }

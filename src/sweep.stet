@@ -12,6 +12,7 @@ part proofs/divide, proofs/strip
 import ./coverage { value_covered }
 import ./geometry { Placement, Point, Shape }
 import ./history { History, Level, are_rising, summary_at }
+import ./merge { Merge }
 import ./peaks { Summary, Tree, describes, peak_in }
 import ./sorter { Sorter, is_in_order }
 import ./spool { Scratch, Spool, reads_back }
@@ -146,14 +147,11 @@ fn levels_of(scratch: Scratch, shape: Shape, take strip: Strip) -> Spool<Level> 
   }
 
   var tree = Tree(first_columns), history = History(scratch, tree.summary())
-  sorter.merge(
-    saved,
-    (a, b) => a.top < b.top,
-    (index, level) => {
-      tree.set(index, level.summary)
-      history.note(level.top, tree.summary())
-    },
-  )
+  var merge = Merge(saved)
+  while merge.next() is some((index, level)) {
+    tree.set(index, level.summary)
+    history.note(level.top, tree.summary())
+  }
 
   history.finish()
 }

@@ -1,0 +1,39 @@
+part of merge
+
+spec fn heads_from<T>(heads: [Head<T>], source: Int) -> Int {
+  heads.count(head => head.source == source)
+}
+
+spec fn with_one_more<T>(taken: [Size], source: Int, spools: [Spool<T>]) -> [Size] {
+  if 0 <= source < min(taken.size, spools.size) and taken[source] < spools[source].size {
+    taken.with_item_at(source, taken[source] + 1)
+  } else {
+    taken
+  }
+}
+
+proof fn root_is_least<T: Sortable>(heads: [Head<T>], index: Int) {
+  require is_heap(heads, (a, b) => comes_first(a, b)), 0 <= index < heads.size
+  claim not heads[index].record.is_before(heads[0].record)
+  decreases index
+
+  if index > 0 { root_is_least(heads, (index - 1) / 2) }
+}
+
+proof fn root_comes_first<T: Sortable>(merge: Merge<T>) {
+  spec heads = merge.heads.items()
+
+  require merge.is_valid(), heads.size > 0
+
+  claim every other in 0..merge.taken.size {
+    if merge.waiting_in(other) is some(waiting) { not waiting.is_before(heads[0].record) }
+  }
+
+  claim every index in 1..heads.size { heads[index].source != heads[0].source }
+
+  prove every index in 0..heads.size { not heads[index].record.is_before(heads[0].record) } by {
+    root_is_least(heads, index)
+  }
+
+  prove heads_from(heads[1..], heads[0].source) == 0
+}
