@@ -1,7 +1,10 @@
-// Saves how a strip's summary changes as the rectangle moves up.
-import ./peaks { Summary }
+// Saves how a strip's summary changes as the rectangle moves up, and merges what strips have saved.
+part proofs/history
+
+import ./merge { Merge }
+import ./peaks { Summary, Tree, describes }
 import ./sorter { Sortable }
-import ./spool { Record, Scratch, Spool }
+import ./spool { Record, Scratch, Spool, reads_back }
 
 // A strip's summary while the rectangle's top edge is at `top`, or above it until the next level.
 pub data Level { top: Int, summary: Summary }
@@ -82,6 +85,69 @@ pub fn History.finish(take self) -> Spool<Level> {
 
   @save_latest()
   take @levels
+}
+
+// What each strip's levels say of a height.
+pub spec fn row_at(first_columns: [Int], saved: [Spool<Level>], top: Int) -> [Summary] {
+  range_list(0, min(first_columns.size, saved.size)).map(index => {
+    summary_at(saved[index].records, Summary.of_column(first_columns[index], 0), top)
+  })
+}
+
+// The summary describes the row, unless that ends above its own peak, which no real strip does.
+pub spec fn joins(summary: Summary, row: [Summary]) -> Bool {
+  opaque
+
+  if row.last() is some(last) and last.peak >= last.sum { describes(summary, row) }
+}
+
+pub spec fn is_merger_of(levels: [Level], first_columns: [Int], saved: [Spool<Level>]) -> Bool {
+  first = first_columns.first() else return false
+  are_rising(levels) and every top: Int {
+    joins(summary_at(levels, Summary.of_column(first, 0), top), row_at(first_columns, saved, top))
+  }
+}
+
+// Returns the levels of neighboring strips, taken as one.
+pub fn merge_levels(scratch: Scratch, first_columns: [Int], saved: [Spool<Level>]) -> Spool<Level> {
+  spec all_rise = every levels in saved { are_rising(levels.records) }
+  proved require first_columns.size == saved.size
+  claim if succeeds and reads_back() and all_rise {
+    is_merger_of(result.records, first_columns, saved)
+  }
+
+  var tree = Tree(first_columns), history = History(scratch, tree.summary())
+  proof peaks.zeros_peak_at_once(history.empty, tree.stretches())
+  var merge = Merge(saved)
+  spec var taken = merge.taken
+  while merge.next() is some((index, level)) {
+    spec is_sound = reads_back() and all_rise
+    spec latest = history.latest
+
+    invariant identical(merge.spools, saved) and taken == merge.taken
+    invariant history.empty == Summary.of_column(first_columns[0], 0)
+    invariant joins(latest.summary, tree.stretches())
+    invariant if reads_back() { merge.is_valid() }
+    invariant if reads_back() { is_latest(tree.stretches(), first_columns, saved, taken) }
+    invariant if is_sound { are_reached(saved, taken, latest.top, latest.top) }
+    invariant if is_sound { history.is_valid() }
+    invariant if is_sound { history.joins_below(first_columns, saved, latest.top) }
+
+    proof if reads_back() and all_rise {
+      prove level.top >= history.latest.top
+      row_lasts(history, tree.stretches(), first_columns, saved, taken, level.top)
+    }
+
+    spec taken = merge.taken
+    tree.set(index, level.summary)
+    history.note(level.top, tree.summary())
+  }
+
+  proof if reads_back() and all_rise {
+    row_lasts(history, tree.stretches(), first_columns, saved, taken, Int.max_value() + 1)
+  }
+
+  history.finish()
 }
 
 pub Level is Record {

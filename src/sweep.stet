@@ -11,8 +11,7 @@ part proofs/divide, proofs/strip
 
 import ./coverage { value_covered }
 import ./geometry { Placement, Point, Shape }
-import ./history { History, Level, are_rising, summary_at }
-import ./merge { Merge }
+import ./history { History, Level, are_rising, merge_levels, summary_at }
 import ./peaks { Summary, Tree, describes, peak_in }
 import ./sorter { Sorter, is_in_order }
 import ./spool { Scratch, Spool, reads_back }
@@ -146,14 +145,7 @@ fn levels_of(scratch: Scratch, shape: Shape, take strip: Strip) -> Spool<Level> 
     saved.push(levels_of(scratch, shape, part))
   }
 
-  var tree = Tree(first_columns), history = History(scratch, tree.summary())
-  var merge = Merge(saved)
-  while merge.next() is some((index, level)) {
-    tree.set(index, level.summary)
-    history.note(level.top, tree.summary())
-  }
-
-  history.finish()
+  merge_levels(scratch, first_columns, saved)
 }
 
 spec fn Strip.end(self) -> Int { @columns.records.last() else @after }
