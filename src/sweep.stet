@@ -7,11 +7,11 @@
 // how its summary changes with height. Merging those is the same sweep again, with whole strips in
 // place of columns. A point adds its value in one strip and takes it back in the same or a later
 // one, so the running total carries it across every border in between.
-part proofs/divide, proofs/strip
+part proofs/borders, proofs/divide, proofs/strip
 
 import ./coverage { value_covered }
 import ./geometry { Placement, Point, Shape }
-import ./history { History, Level, are_rising, merge_levels, summary_at }
+import ./history { History, Level, are_rising, is_merger_of, merge_levels, row_at, summary_at }
 import ./peaks { Summary, Tree, describes, peak_in }
 import ./sorter { Sorter, is_in_order }
 import ./spool { Scratch, Spool, reads_back }
@@ -125,27 +125,42 @@ spec fn Span.has_summary(self, top: Int, summary: Summary) -> Bool {
 }
 
 // The levels give the true summary at every height.
-spec fn Strip.has_levels(self, shape: Shape, levels: [Level]) -> Bool {
-  first = @columns.records.first() else return false
+spec fn Span.has_levels(self, levels: [Level]) -> Bool {
+  first = @columns.first() else return false
   are_rising(levels) and every top: Int {
-    @span(shape).has_summary(top, summary_at(levels, Summary.of_column(first, 0), top))
+    @has_summary(top, summary_at(levels, Summary.of_column(first, 0), top))
   }
 }
 
 // Returns how the strip's summary changes as the rectangle moves up.
 fn levels_of(scratch: Scratch, shape: Shape, take strip: Strip) -> Spool<Level> {
+  spec span = (old strip).span(shape)
+  claim if succeeds and reads_back() and span.is_valid() { span.has_levels(result.records) }
+
   if strip.columns.size <= scratch.budget.strip_columns {
     return sweep_strip(scratch, shape, strip)
   }
 
   var first_columns = List<Int>(), saved = List<Spool<Level>>()
   parts = divide(scratch, shape, strip)
-  for part in take parts {
-    first_columns.push(part.columns.reader().first() else panic("every strip has a column"))
+  spec all_parts = parts
+  for _index, part in take parts {
+    invariant first_columns.size == _index and saved.size == _index
+    invariant if reads_back() and span.is_valid() {
+      are_swept(all_parts, shape, first_columns, saved)
+    }
+
+    var columns = part.columns.reader()
+    first_columns.push(columns.next() else panic("every strip has a column"))
     saved.push(levels_of(scratch, shape, part))
   }
 
-  merge_levels(scratch, first_columns, saved)
+  levels = merge_levels(scratch, first_columns, saved)
+  proof if reads_back() and span.is_valid() {
+    parts_give_levels(span, all_parts, first_columns, saved, levels.records)
+  }
+
+  levels
 }
 
 spec fn Strip.end(self) -> Int { @columns.records.last() else @after }
@@ -276,7 +291,7 @@ fn deal(edit parts: List<Strip>, after: Int, last_columns: [Int], shape: Shape, 
 // Only the strip's columns are held in memory, however many points it has.
 fn sweep_strip(scratch: Scratch, shape: Shape, strip: Strip) -> Spool<Level> {
   claim if succeeds and reads_back() and strip.span(shape).is_valid() {
-    strip.has_levels(shape, result.records)
+    strip.span(shape).has_levels(result.records)
   }
 
   spec span = strip.span(shape)
