@@ -7,9 +7,9 @@
 // how its summary changes with height. Merging those is the same sweep again, with whole strips in
 // place of columns. A point adds its value in one strip and takes it back in the same or a later
 // one, so the running total carries it across every border in between.
-part proofs/borders, proofs/divide, proofs/strip
+part proofs/borders, proofs/divide, proofs/strip, proofs/whole_map
 
-import ./coverage { value_covered }
+import ./coverage { have_no_value, is_best, value_covered }
 import ./geometry { Placement, Point, Shape }
 import ./history { History, Level, are_rising, is_merger_of, merge_levels, row_at, summary_at }
 import ./peaks { Summary, Tree, describes, peak_in }
@@ -17,13 +17,35 @@ import ./sorter { Sorter, is_in_order }
 import ./spool { Scratch, Spool, reads_back }
 
 // Collects the points, in any order.
-pub type Sweep { scratch: Scratch, shape: Shape, xs: Sorter<Int>, points: Sorter<Point> }
+pub type Sweep {
+  scratch: Scratch,
+  pub readonly shape: Shape,
+  xs: Sorter<Int>,
+  points: Sorter<Point>,
+}
+
+pub spec fn Sweep.added(self) -> [Point] { @points.records }
+
+// This holds for as long as the spools read back.
+pub spec fn Sweep.is_valid(self) -> Bool {
+  @xs.is_valid()
+    and @points.is_valid()
+    and @xs.records == @points.records.map(point => Int(point.x))
+}
 
 pub fn Sweep.new(scratch: Scratch, shape: Shape) -> Sweep {
+  claim result.is_valid() and result.shape == shape and result.added().is_empty()
+
   Sweep { scratch, shape, xs: Sorter<Int>(scratch), points: Sorter<Point>(scratch) }
 }
 
 pub fn Sweep.add(edit self, point: Point) {
+  claim if succeeds {
+    @shape == old @shape and @added() == (old self).added() + [point]
+  }
+
+  claim if succeeds and reads_back() and (old self).is_valid() { @is_valid() }
+
   @xs.push(point.x)
   @points.push(point)
 }
@@ -31,21 +53,71 @@ pub fn Sweep.add(edit self, point: Point) {
 // Of several best placements, this is the lowest, and of those the leftmost. It's none if the
 // points have no value.
 pub fn Sweep.best(take self) -> Placement? {
-  Sweep { scratch, shape, xs, points } = take self
-  columns = without_repeats(scratch, xs.finish())
-  if columns.size == 0 { return none }
-  whole_map = Strip { after: Int.min_value(), columns, points: points.finish() }
-  levels = levels_of(scratch, shape, whole_map)
-
-  var best: Placement? = none
-  for level in levels.reader() {
-    if level.summary.peak > (best?.total else 0) {
-      area = shape.with_corner(level.summary.column, level.top)
-      best = Placement { area, total: level.summary.peak }
+  spec added = (old self).added()
+  claim if succeeds and reads_back() and (old self).is_valid() {
+    if result is some(placement) {
+      is_best(placement, added, old @shape)
+    } else {
+      have_no_value(added)
     }
   }
 
-  best
+  Sweep { scratch, shape, xs, points } = take self
+  columns = without_repeats(scratch, xs.finish())
+  prove if reads_back() and (old self).is_valid() {
+    (every point in added { columns.records.has(point.x) })
+      and every x in columns.records { x > Int.min_value() }
+  }
+
+  if columns.size == 0 { return none }
+  whole_map = Strip { after: Int.min_value(), columns, points: points.finish() }
+  best_in(scratch, shape, whole_map, proof_only(added))
+}
+
+fn best_in(
+  scratch: Scratch,
+  shape: Shape,
+  take whole_map: Strip,
+  added: ProofOnly<List<Point>>,
+) -> Placement? {
+  spec span = (old whole_map).span(shape)
+  spec is_valid = span.is_whole_map() and is_permutation(span.points, added)
+  claim if succeeds and reads_back() and is_valid {
+    if result is some(placement) { is_best(placement, added, shape) } else { have_no_value(added) }
+  }
+
+  levels = levels_of(scratch, shape, whole_map)
+  highest = highest_of(levels)
+  proof if reads_back() and is_valid { highest_gives_answer(span, added, levels.records, highest) }
+  level = try highest
+  Placement { area: shape.with_corner(level.summary.column, level.top), total: level.summary.peak }
+}
+
+// It's the lowest of the levels with the highest peak, or none if no peak is above 0.
+spec fn is_highest(highest: Level?, levels: [Level]) -> Bool {
+  best = highest else return levels.all(level => level.summary.peak <= 0)
+  best.summary.peak > 0 and levels.has(best) and every level in levels {
+    level.summary.peak < best.summary.peak
+      or (level.summary.peak == best.summary.peak and level.top >= best.top)
+  }
+}
+
+fn highest_of(levels: Spool<Level>) -> Level? {
+  claim if succeeds and reads_back() and are_rising(levels.records) {
+    is_highest(result, levels.records)
+  }
+
+  var highest: Level? = none
+  for level in levels.reader() {
+    invariant _rest.records() == levels.records
+    invariant if reads_back() and are_rising(levels.records) {
+      is_highest(highest, levels.records[.._rest.done()])
+    }
+
+    if level.summary.peak > (highest?.summary.peak else 0) { highest = level }
+  }
+
+  highest
 }
 
 spec fn is_rising(numbers: [Int]) -> Bool {

@@ -78,3 +78,18 @@ proof fn row_lasts(
     }
   }
 }
+
+pub proof fn summary_is_from_below(levels: [Level], empty: Summary, top: Int) {
+  spec summary = summary_at(levels, empty, top)
+
+  require are_rising(levels)
+
+  claim summary == empty or any level in levels { level.top <= top and level.summary == summary }
+  claim every level in levels {
+    if level.top == top { level.summary == summary }
+  }
+
+  decreases levels.size
+
+  if levels.size > 0 { summary_is_from_below(levels[..levels.size - 1], empty, top) }
+}
