@@ -10,23 +10,34 @@ pub spec fn value_covered(points: [Point], shape: Shape, right: Int, top: Int) -
   points.sum(point => if covers(shape, right, top, point) { point.value } else { 0 })
 }
 
-// The placement has the right size, and covers just the total that it says.
-pub spec fn is_real(placement: Placement, points: [Point], shape: Shape) -> Bool {
+// The placement has the right size, and covers at least the total that it says.
+pub spec fn is_reached(placement: Placement, points: [Point], shape: Shape) -> Bool {
   area = placement.area
   area.right - area.left == shape.width
     and area.top - area.bottom == shape.height
-    and placement.total == value_covered(points, shape, area.right, area.top)
+    and 0 < placement.total <= value_covered(points, shape, area.right, area.top)
 }
 
-// No position covers more. Of those that cover as much, it's the lowest and then the leftmost.
-pub spec fn is_best(placement: Placement, points: [Point], shape: Shape) -> Bool {
+// The position with this corner covers more than the placement's total, or covers as much and is
+// lower, or is as low and further left.
+pub spec fn is_beaten_at(
+  placement: Placement,
+  points: [Point],
+  shape: Shape,
+  right: Int,
+  top: Int,
+) -> Bool {
   area = placement.area
-  is_real(placement, points, shape) and placement.total > 0 and every right: Int {
-    every top: Int {
-      total = value_covered(points, shape, right, top)
-      is_earlier = top < area.top or (top == area.top and right < area.right)
-      if is_earlier { total < placement.total } else { total <= placement.total }
-    }
+  total = value_covered(points, shape, right, top)
+  wins_ties = top < area.top or (top == area.top and right < area.right)
+  total > placement.total or (total == placement.total and wins_ties)
+}
+
+// Its total is the true maximum, and is just what it covers, since its own position doesn't beat
+// it.
+pub spec fn is_best(placement: Placement, points: [Point], shape: Shape) -> Bool {
+  is_reached(placement, points, shape) and every right: Int {
+    every top: Int { not is_beaten_at(placement, points, shape, right, top) }
   }
 }
 

@@ -28,7 +28,7 @@ fn Axis.band_of(self, position: Int) -> Size {
 }
 
 // Where the regions are: `side` of them each way, spread over an area.
-pub type Layout { shape: Shape, across: Axis, up: Axis } where across.bands == up.bands
+pub type Layout { pub readonly shape: Shape, across: Axis, up: Axis } where across.bands == up.bands
 
 pub fn Layout.new(shape: Shape, extent: Area, side: Side) -> Layout {
   Layout {
@@ -59,7 +59,11 @@ pub fn Layout.reach(self, point: Point) -> Cells {
 }
 
 // Takes in the points, one at a time.
-pub type Grid { layout: Layout, tally: Tally, points: ProofOnly<List<Point>> = proof_only([]) }
+pub type Grid {
+  pub readonly layout: Layout,
+  tally: Tally,
+  pub readonly points: ProofOnly<List<Point>> = proof_only([]),
+}
   claim @tally.side == @layout.across.bands
   claim every right: Int {
     every top: Int {
@@ -81,7 +85,11 @@ pub fn Grid.add(edit self, point: Point) {
   @points = proof_only(@points + [point])
 }
 
-pub type Bounds { layout: Layout, totals: List<List<Int>>, points: ProofOnly<List<Point>> }
+pub type Bounds {
+  pub readonly layout: Layout,
+  totals: List<List<Int>>,
+  pub readonly points: ProofOnly<List<Point>>,
+}
   // No placement covers more than its region's bound.
   claim every right: Int {
     every top: Int {
@@ -111,10 +119,10 @@ pub fn Bounds.most_promising(self) -> (Int, Int) {
 }
 
 // The regions that haven't been dismissed.
-pub type Shortlist { layout: Layout, regions: Marks }
+pub type Shortlist { pub readonly layout: Layout, regions: Marks }
   claim @regions.side == @layout.across.bands
 
-spec fn Shortlist.has_corner(self, right: Int, top: Int) -> Bool {
+pub spec fn Shortlist.has_corner(self, right: Int, top: Int) -> Bool {
   @regions.has(@layout.across.band_at(right), @layout.up.band_at(top))
 }
 

@@ -1,11 +1,15 @@
 // Finds the worst placement, then the worst among the points left over, and so on.
+part proofs/search
+
+import ./coverage { covers, is_beaten_at, is_best, is_reached, value_covered }
 import ./geometry { Area, Placement, Point, Shape }
-import ./grid { Grid, Layout }
-import ./spool { Scratch, Spool }
+import ./grid { Bounds, Grid, Layout, Shortlist }
+import ./spool { Scratch, Spool, reads_back }
 import ./sweep { Sweep }
 
 // The points that no placement has taken yet. Their values have to add up to an Int.
 pub type Search { scratch: Scratch, shape: Shape, points: Spool<Point>, extent: Area? = none }
+  claim @extent is not none or @points.size == 0
 
 // A placement, and how much work the grid saved in finding it.
 pub data Finding {
@@ -22,8 +26,8 @@ pub fn Search.new(scratch: Scratch, shape: Shape) -> Search {
 
 pub fn Search.add(edit self, point: Point) {
   if point.value == 0 { return }
-  @points.push(point)
   @extent = (@extent else point.area()).including(point)
+  @points.push(point)
 }
 
 // Returns up to `count` placements, worst first. There are fewer if no value is left over.
@@ -47,19 +51,28 @@ fn Search.without(self, taken: Area) -> Search {
 }
 
 fn Search.worst(self) -> Finding? {
-  side = min(@scratch.budget.grid_side, 2 * @points.size.isqrt() + 1)
-  layout = Layout(@shape, try @extent, side)
-  var grid = Grid(layout)
-  for point in @points.reader() { grid.add(point) }
-  bounds = grid.bounds()
+  claim if succeeds and result is none { @points.size == 0 }
+  claim if succeeds and reads_back() and result is some(finding) {
+    is_best(finding.placement, @points.records, @shape)
+  }
 
-  // Leaving points out can only lower a total, so some placement really is this good or better.
-  (column, row) = bounds.most_promising()
-  (first_try, _) = @sweep_where(point => layout.reach(point).has(column, row))
+  side = min(@scratch.budget.grid_side, 2 * @points.size.isqrt() + 1)
+  bounds = @bounds_in(Layout(@shape, try @extent, side))
+  first_try = @try_most_promising(bounds)
 
   // Every placement that's as good has all its points in this sweep, so its total is exact.
   shortlist = bounds.shortlist(first_try.total)
-  (placement, points_swept) = @sweep_where(point => shortlist.needs(point))
+  (placement, points_swept) = @sweep_where(:all_of(shortlist))
+  prove every right: Int {
+    every top: Int {
+      if reads_back() and value_covered(@points.records, @shape, right, top) >= first_try.total {
+        shortlist.has_corner(right, top)
+          and not is_beaten_at(placement, @points.records, @shape, right, top)
+      }
+    }
+  }
+
+  prove if reads_back() { placement.total >= first_try.total }
   Finding {
     placement,
     regions: side * side,
@@ -69,14 +82,94 @@ fn Search.worst(self) -> Finding? {
   }
 }
 
-// Returns the best placement over the chosen points, and how many those were.
-fn Search.sweep_where(self, is_chosen: fn(Point) -> Bool) -> (Placement, Int) {
-  var sweep = Sweep(@scratch, @shape), count = 0
+fn Search.bounds_in(self, layout: Layout) -> Bounds {
+  claim if succeeds { result.layout == layout }
+  claim if succeeds and reads_back() { result.points == @points.records }
+
+  var grid = Grid(layout)
   for point in @points.reader() {
-    if not is_chosen(point) { continue }
-    sweep.add(point)
-    count += 1
+    invariant _rest.records() == @points.records and grid.layout == layout
+    invariant if reads_back() { grid.points == @points.records[.._rest.done()] }
+
+    grid.add(point)
   }
 
-  (sweep.best() else panic("the most promising region reaches a point with some value"), count)
+  grid.bounds()
+}
+
+// Its total is the one to beat.
+fn Search.try_most_promising(self, bounds: Bounds) -> Placement {
+  // Leaving points out can only lower a total, so this placement really is that good or better.
+  claim if succeeds and reads_back() { is_reached(result, @points.records, @shape) }
+
+  (column, row) = bounds.most_promising()
+  @sweep_where(:one(bounds.layout, column, row)).0
+}
+
+// The regions that a sweep is for.
+type Regions = one(Layout, Int, Int) | all_of(read Shortlist)
+
+// Whether the rectangle can cover the point from one of them.
+fn Regions.reach(self, point: Point) -> Bool {
+  claim if not result { @can_leave_out(point) }
+
+  match self {
+    :one(layout, column, row) => layout.reach(point).has(column, row)
+    :all_of(shortlist) => shortlist.needs(point)
+  }
+}
+
+// Any points will do for a first try. After that, no shortlisted position may lose one.
+spec fn Regions.can_leave_out(self, point: Point) -> Bool {
+  :all_of(shortlist) = self else return true
+  every right: Int {
+    every top: Int {
+      not (shortlist.has_corner(right, top) and covers(shortlist.layout.shape, right, top, point))
+    }
+  }
+}
+
+// Returns the best placement over the points that the regions reach, and how many those were.
+fn Search.sweep_where(self, regions: Regions) -> (Placement, Int) {
+  spec points = @points.records
+  claim if succeeds and reads_back() { is_reached(result.0, points, @shape) }
+
+  // Only a position that covers a point which was left out can beat it.
+  claim if succeeds and reads_back() {
+    every right: Int {
+      every top: Int {
+        if is_beaten_at(result.0, points, @shape, right, top) {
+          any point in points {
+            covers(@shape, right, top, point) and regions.can_leave_out(point)
+          }
+        }
+      }
+    }
+  }
+
+  var sweep = Sweep(@scratch, @shape), count = 0
+  spec var left_out = points[..0]
+  for point in @points.reader() {
+    invariant _rest.records() == points and sweep.shape == @shape
+    invariant if reads_back() { sweep.is_valid() }
+    invariant if reads_back() {
+      every other in left_out { points.has(other) and regions.can_leave_out(other) }
+    }
+
+    invariant if reads_back() {
+      is_split(points[.._rest.done()], @shape, sweep.added(), left_out)
+    }
+
+    if regions.reach(point) {
+      sweep.add(point)
+      count += 1
+    } else {
+      spec left_out = left_out + [point]
+    }
+  }
+
+  spec chosen = sweep.added()
+  best = sweep.best() else panic("the most promising region reaches a point with some value")
+  proof if reads_back() { best_of_chosen(best, points, @shape, chosen, left_out) }
+  (best, count)
 }
