@@ -44,3 +44,29 @@ pub spec fn is_best(placement: Placement, points: [Point], shape: Shape) -> Bool
 pub spec fn have_no_value(points: [Point]) -> Bool {
   every point in points { point.value == 0 }
 }
+
+// The points that none of the placements covers.
+pub spec fn left_over(points: [Point], shape: Shape, placements: [Placement]) -> [Point] {
+  last = placements.last() else return points
+  left_over(points, shape, placements[..placements.size - 1])
+    .filter(point => not covers(shape, last.area.right, last.area.top, point))
+}
+
+// Each placement is the best among the points that those before it left over.
+pub spec fn are_best_in_turn(placements: [Placement], points: [Point], shape: Shape) -> Bool {
+  every index, placement in placements {
+    is_best(placement, left_over(points, shape, placements[..index]), shape)
+  }
+}
+
+// There are as many of those as were asked for, unless the value ran out.
+pub spec fn is_right_answer(
+  placements: [Placement],
+  points: [Point],
+  shape: Shape,
+  count: Int,
+) -> Bool {
+  are_best_in_turn(placements, points, shape)
+    and placements.size <= max(count, 0)
+    and (placements.size >= count or have_no_value(left_over(points, shape, placements)))
+}

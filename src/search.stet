@@ -1,14 +1,24 @@
 // Finds the worst placement, then the worst among the points left over, and so on.
 part proofs/search
 
-import ./coverage { covers, is_beaten_at, is_best, is_reached, value_covered }
+import ./coverage {
+  are_best_in_turn, covers, is_beaten_at, is_best, is_reached, is_right_answer, left_over,
+  value_covered,
+}
 import ./geometry { Area, Placement, Point, Shape }
 import ./grid { Bounds, Grid, Layout, Shortlist }
 import ./spool { Scratch, Spool, reads_back }
 import ./sweep { Sweep }
 
 // The points that no placement has taken yet. Their values have to add up to an Int.
-pub type Search { scratch: Scratch, shape: Shape, points: Spool<Point>, extent: Area? = none }
+pub type Search {
+  scratch: Scratch,
+  pub readonly shape: Shape,
+  points: Spool<Point>,
+  extent: Area? = none,
+  pub readonly added: ProofOnly<List<Point>> = proof_only([]),
+}
+  claim @points.records == with_value(@added)
   claim @extent is not none or @points.size == 0
 
 // A placement, and how much work the grid saved in finding it.
@@ -21,29 +31,72 @@ pub data Finding {
 }
 
 pub fn Search.new(scratch: Scratch, shape: Shape) -> Search {
+  claim result.shape == shape and result.added.is_empty()
+
   Search { scratch, shape, points: Spool<Point>(scratch) }
 }
 
 pub fn Search.add(edit self, point: Point) {
+  claim @shape == old @shape and @added == old @added + [point]
+
+  @added = proof_only(@added + [point])
   if point.value == 0 { return }
   @extent = (@extent else point.area()).including(point)
   @points.push(point)
 }
 
+pub spec fn placements_in(findings: [Finding]) -> [Placement] {
+  findings.map(finding => finding.placement)
+}
+
 // Returns up to `count` placements, worst first. There are fewer if no value is left over.
 pub fn Search.run(take self, count: Int) -> List<Finding> {
+  spec points = old @added
+  spec shape = old @shape
+  claim if succeeds and reads_back() {
+    is_right_answer(placements_in(result), points, shape, count)
+  }
+
   var findings = List<Finding>()
+  spec var found = placements_in(findings)
   while findings.size < count {
+    invariant @shape == shape
+      and found == placements_in(findings)
+      and findings.size <= max(count, 0)
+    invariant if reads_back() { are_best_in_turn(found, points, shape) }
+    invariant if reads_back() {
+      @points.records == with_value(left_over(points, shape, found[..max(found.size - 1, 0)]))
+    }
+
     if findings.last() is some(previous) { self = @without(previous.placement.area) }
-    findings.push(@worst() else break)
+    proof if reads_back() and found.size > 0 { area_takes_its_points(points, shape, found) }
+    prove if reads_back() {
+      @points.records == with_value(left_over(points, shape, found))
+    }
+
+    finding = @worst() else break
+    proof if reads_back() {
+      next_is_best_in_turn(found, finding.placement, points, shape)
+    }
+
+    findings.push(finding)
+    spec found = found + [finding.placement]
   }
 
   findings
 }
 
 fn Search.without(self, taken: Area) -> Search {
+  claim if succeeds { result.shape == @shape }
+  claim if succeeds and reads_back() { result.added == outside(@points.records, taken) }
+
   var rest = Search(@scratch, @shape)
   for point in @points.reader() {
+    invariant _rest.records() == @points.records and rest.shape == @shape
+    invariant if reads_back() {
+      rest.added == outside(@points.records[.._rest.done()], taken)
+    }
+
     if not taken.has(point.x, point.y) { rest.add(point) }
   }
 

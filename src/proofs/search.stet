@@ -29,3 +29,53 @@ proof fn best_of_chosen(
     prove value_covered(left_out, shape, right, top) > 0
   }
 }
+
+spec fn with_value(points: [Point]) -> [Point] { points.filter(point => point.value > 0) }
+
+spec fn outside(points: [Point], area: Area) -> [Point] {
+  points.filter(
+    point => not (area.left <= point.x <= area.right and area.bottom <= point.y <= area.top)
+  )
+}
+
+proof fn zeros_can_go_first(points: [Point], area: Area) {
+  claim with_value(outside(with_value(points), area)) == with_value(outside(points, area))
+  decreases points.size
+
+  if points.last() is some(last) {
+    rest = points[..points.size - 1]
+    zeros_can_go_first(rest, area)
+    prove with_value(points) == with_value(rest) + with_value([last])
+    prove outside(points, area) == outside(rest, area) + outside([last], area)
+  }
+}
+
+proof fn area_takes_its_points(points: [Point], shape: Shape, found: [Placement]) {
+  spec before = left_over(points, shape, found[..found.size - 1])
+
+  require found.size > 0, are_best_in_turn(found, points, shape)
+
+  claim with_value(outside(with_value(before), found[found.size - 1].area))
+    == with_value(left_over(points, shape, found))
+
+  prove is_best(found[found.size - 1], before, shape)
+  zeros_can_go_first(before, found[found.size - 1].area)
+  prove left_over(points, shape, found) == outside(before, found[found.size - 1].area)
+}
+
+proof fn next_is_best_in_turn(found: [Placement], next: Placement, points: [Point], shape: Shape) {
+  spec rest = left_over(points, shape, found)
+
+  require are_best_in_turn(found, points, shape), is_best(next, with_value(rest), shape)
+
+  claim are_best_in_turn(found + [next], points, shape)
+
+  prove every right: Int {
+    every top: Int {
+      value_covered(with_value(rest), shape, right, top) == value_covered(rest, shape, right, top)
+    }
+  }
+
+  prove is_best(next, rest, shape)
+  prove every index in 0..=found.size { (found + [next])[..index] == found[..index] }
+}
