@@ -14,7 +14,18 @@ pub Filter is cli.Cli {
   kinds as "--kind KIND", within as "--within LEFT,BOTTOM,RIGHT,TOP"
 }
 
+// A site has to pass every filter, and their limits are inclusive.
+pub spec fn Filter.is_passed_by(self, site: Site) -> Bool {
+  (@kinds.size == 0 or any kind in @kinds { kind == site.kind })
+    and (@min_value else 0) <= site.value <= (@max_value else Int.max_value())
+    and if @within?.area is some(area) {
+      area.left <= site.x <= area.right and area.bottom <= site.y <= area.top
+    }
+}
+
 pub fn Filter.admits(self, site: Site) -> Bool {
+  claim result == @is_passed_by(site)
+
   if not @kinds.is_empty() and not @kinds.has(site.kind) { return false }
   if @min_value is some(least) and site.value < least { return false }
   if @max_value is some(most) and site.value > most { return false }

@@ -1,19 +1,21 @@
 // Runs a search over the stored sites, and lists the sites within each placement that it finds.
+import ./coverage { is_right_answer }
 import ./filter { Filter }
-import ./geometry { Shape }
-import ./search { Finding, Search }
+import ./geometry { Point, Shape }
+import ./search { Finding, Search, placements_in }
 import ./site { Site }
 import ./site_csv
 import ./site_file { SiteFile }
 import ./sorter { Sortable, Sorter }
-import ./spool { Record, Scratch, Spool }
+import ./spool { Record, Scratch, Spool, reads_back }
 
 pub data Query { filter: Filter, shape: Shape, placements: Int, lists_sites: Bool }
 
 pub type Answer {
   pub readonly findings: List<Finding>,
   site_counts: List<Int>,
-  listing: Spool<Listed>?,  // In the order of the findings, and then by id.
+  listing: Spool<Listed>?,        // In the order of the findings, and then by id.
+  stored: ProofOnly<List<Site>>,  // All the sites that the search read from the store.
 }
 
 // A site, and the index of the placement that takes it.
@@ -36,10 +38,33 @@ Listed is Sortable {
   fn footprint(self) -> Int { 8 + @site.footprint() }
 }
 
+spec fn points_passing(filter: Filter, sites: [Site]) -> [Point] {
+  sites
+    .filter(site => filter.is_passed_by(site))
+    .map(site => Point { x: site.x, y: site.y, value: site.value })
+}
+
+fn note_site(edit stored: ProofOnly<List<Site>>, site: Site) {
+  stored = proof_only(stored + [site])
+}
+
 // Reads the store twice: once for the search, and once to list the sites.
 pub fn Query.run(self, sites: SiteFile, scratch: Scratch) -> Answer {
+  // The placements are the true maxima among the stored sites that pass the filter, for any budget.
+  claim if succeeds and reads_back() {
+    points = points_passing(@filter, result.stored)
+    is_right_answer(placements_in(result.findings), points, @shape, @placements)
+  }
+
   var search = Search(scratch, @shape)
-  sites.each(site => if @filter.admits(site) { search.add(site.point()) })
+  var stored: ProofOnly<List<Site>> = proof_only([])
+  sites.each(site => {
+    invariant search.shape == @shape and search.added == points_passing(@filter, stored)
+
+    note_site(edit stored, site)
+    if @filter.admits(site) { search.add(site.point()) }
+  })
+
   findings = search.run(@placements)
 
   var site_counts = List.filled(findings.size, 0), totals = List.filled(findings.size, 0)
@@ -56,7 +81,12 @@ pub fn Query.run(self, sites: SiteFile, scratch: Scratch) -> Answer {
     panic("the sites within a placement don't add up to the total that the sweep found")
   }
 
-  Answer { findings, site_counts, listing: if @lists_sites { listing.finish() } else { none } }
+  Answer {
+    findings,
+    site_counts,
+    listing: if @lists_sites { listing.finish() } else { none },
+    stored: proof_only(stored),
+  }
 }
 
 // A site belongs to the first placement that covers it.
