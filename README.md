@@ -55,29 +55,50 @@ The last command prints:
 3. **Divide** the rest into strips, sweep each, and save how its best position changes with height
    (src/sweep.stet).
 4. **Merge** the saved results. A running total carries value across the borders, so a rectangle may
-   span any number of strips (src/peaks.stet).
+   span any number of strips (src/history.stet, src/peaks.stet).
 
 With ten million sites and the default memory, a load took 6 s. One placement took 2 to 8 s where
 the sites were in towns, and 14 to 20 s where they were spread evenly, which leaves the grid little
-to dismiss. No run used more than 45 MB. Each further placement is another search, and each change
-rewrites the store's file, so load sites in batches.
+to dismiss. Each further placement is another search, and each change rewrites the store's file, so
+load sites in batches.
 
 ## What's proved, and what isn't
 
-**Proved,** for every input on which these calls return:
-- No placement covers more of the sites given to the grid than its region's bound. One that matches
-  or beats the total to beat is never dismissed, and the grid asks for every site that it covers.
-- The tree that sweeps a strip and merges the strips gives the highest running total of what it
-  holds, across all their borders, and the first column to reach it.
+**Proved,** for every search that finishes, with any sites and any memory, provided that each record
+in a scratch file or its buffer reads back as it was written:
+- The first placement's total is the true maximum among the sites that were read from the store and
+  pass the filters. It's just what that rectangle covers, and no position covers more. Of equal
+  placements, it's the lowest and then the leftmost, so the memory can't change which one you get.
+- The same goes for each further placement, among the sites that no earlier one covers. There are
+  fewer than you asked for only if no value is left over.
+- The filters pass just the sites that meet all their limits.
 
-**Checked on every search:** the sites within each placement are added up afresh from the store. If
-that isn't the total that the sweep found, the program panics before it prints anything.
+The claim is on `Query.run` in src/query.stet, and src/coverage.stet defines its terms. It rests on
+these, which are proved on the same condition:
+- Some real placement reaches the total to beat. One that matches or beats it is never dismissed,
+  and keeps every site that it covers.
+- Sorting puts the records in order, and loses and repeats none.
+- A site's value starts to count at one x and stops at another. Each such step falls in exactly one
+  strip, unless it's beyond the last column.
+- The running total at a column is the value that the rectangle covers there, at every height and
+  across the strips' borders.
+
+The proofs start at the sites that the store's file yields, and stop at the list of placements. They
+don't show that a search finishes, or that it never panics.
+
+**Checked on every search,** which panics before it prints any of the report if a check fails:
+- The sites within each placement are added up afresh from the store, and have to give its total.
+- Unless `--summary` leaves them out, the rows are read back after they're sorted and spilled. Each
+  has to be under the first placement that covers it, once and in order of id. Together they have
+  to give the total and the number of sites in their heading.
 
 **Only tested:**
-- That the whole search finds the true maximum, whatever the memory. Sorting, dividing the sites
-  among strips, feeding the grid and the tree, and choosing the total to beat aren't proved. They're
-  compared with trying every position, on generated maps and on 300,000 sites.
-- That the grid dismisses anything, that the filters choose the right sites, and that no site is
-  counted twice.
+- That scratch files and the store read back what was written, and that damage to them is reported.
+- Reading the options and the CSV, replacing and removing sites by id, and writing the report's text.
+  Whole reports are compared with independent references on small generated maps, on a thin map of
+  300,000 sites, and on 80,000 that are spread both ways: in towns, with a far outlier, and evenly.
+- That each command stays within `--memory` plus 4 MB, measured from 64K to 64M on 400,000 sites.
+  A load and a search are also measured on rows of 100 KB. That test needs GNU time.
+- That the grid dismisses anything.
 - That a change is all or nothing under kills, power cuts, a failing disk and other commands running
-  at once, and that a damaged store is reported.
+  at once.
