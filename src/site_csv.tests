@@ -28,7 +28,7 @@ test "a header has to name each column once" {
 test "a bad row is reported with its line" {
   start = "id,x,y,value\na,1,2,3\n"
   expect parse(start + " ,1,2,3") fails BadInput.row(3, :no_id)
-  expect parse(start + "b,1.5,2,3") fails BadInput.row(3, :bad_x)
+  expect parse(start + each("b,1.5,2,3", "b,1000000000000000001,2,3")) fails BadInput.row(3, :bad_x)
   expect parse(start + "b,1,-1000000000000000001,3") fails BadInput.row(3, :bad_y)
   expect parse(start + "b,1,2," + each("", "-1", "2.50", "9223372036854775808")) fails BadInput.row(
     3,

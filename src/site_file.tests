@@ -64,3 +64,10 @@ test "a damaged size is noticed before any memory is set aside for it" {
   expect position.read(io.open("sites"), Fs.files["sites"].size, edit block) fails Damaged { .. }
   expect block.is_empty()
 }
+
+test "a file that's cut short after it was opened is noticed" {
+  save_all(three, 1)
+  sites = open("sites") else panic("it was saved")
+  io.open_to_write("sites").resize(each(0..sites.size))
+  expect sites.verify() fails Damaged { .. }
+}
