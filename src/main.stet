@@ -14,6 +14,9 @@ import ./sorter { Sorter }
 import ./spool { Scratch }
 import ./store
 
+// Only a real read bears on `reads_back`, which is the condition of the claims about a search.
+claim never uses spool.note_read except [spool.Reader.next]
+
 // Keeps insured sites in the folder STORE, and finds where a rectangle would cover the most value.
 data Options {
   store: cli.File,
