@@ -7,7 +7,7 @@
 // how its summary changes with height. Merging those is the same sweep again, with whole strips in
 // place of columns. A point adds its value in one strip and takes it back in the same or a later
 // one, so the running total carries it across every border in between.
-part proofs/borders, proofs/divide, proofs/strip, proofs/whole_map
+part proofs/borders, proofs/divide, proofs/strip, proofs/sweep_terms, proofs/whole_map
 
 import ./coverage { have_no_value, is_best, value_covered }
 import ./geometry { Placement, Point, Shape }
@@ -93,15 +93,6 @@ fn best_in(
   Placement { area: shape.with_corner(level.summary.column, level.top), total: level.summary.peak }
 }
 
-// It's the lowest of the levels with the highest peak, or none if no peak is above 0.
-spec fn is_highest(highest: Level?, levels: [Level]) -> Bool {
-  best = highest else return levels.all(level => level.summary.peak <= 0)
-  best.summary.peak > 0 and levels.has(best) and every level in levels {
-    level.summary.peak < best.summary.peak
-      or (level.summary.peak == best.summary.peak and level.top >= best.top)
-  }
-}
-
 fn highest_of(levels: Spool<Level>) -> Level? {
   claim if succeeds and reads_back() and are_rising(levels.records) {
     is_highest(result, levels.records)
@@ -118,12 +109,6 @@ fn highest_of(levels: Spool<Level>) -> Level? {
   }
 
   highest
-}
-
-spec fn is_rising(numbers: [Int]) -> Bool {
-  every later in 0..numbers.size {
-    every earlier in 0..later { numbers[earlier] < numbers[later] }
-  }
 }
 
 fn without_repeats(scratch: Scratch, sorted: Spool<Int>) -> Spool<Int> {
@@ -166,44 +151,6 @@ type Strip {
   points: Spool<Point>,  // Those with a step in this strip, lowest first.
 }
 
-// A strip as the claims see it.
-spec data Span { shape: Shape, after: Int, columns: List<Int>, points: List<Point> }
-
-spec fn Strip.span(self, shape: Shape) -> Span {
-  Span { shape, after: @after, columns: @columns.records, points: @points.records }
-}
-
-spec fn Span.is_valid(self) -> Bool {
-  @columns.size > 0 and @after < @columns[0] and is_rising(@columns) and is_in_order(@points)
-}
-
-spec fn Span.end(self) -> Int { @columns.last() else @after }
-
-// How much more the rectangle covers with its corner at x than just left of the strip.
-spec fn Span.gain(self, x: Int, top: Int) -> Int {
-  value_covered(@points, @shape, x, top) - value_covered(@points, @shape, @after, top)
-}
-
-// The summary has the gain at the last column, the highest gain, and the first column with that.
-spec fn Span.has_summary(self, top: Int, summary: Summary) -> Bool {
-  opaque
-
-  summary.sum == @gain(@end(), top)
-    and @columns.has(summary.column)
-    and summary.peak == @gain(summary.column, top)
-    and every x in @columns {
-      if x < summary.column { @gain(x, top) < summary.peak } else { @gain(x, top) <= summary.peak }
-    }
-}
-
-// The levels give the true summary at every height.
-spec fn Span.has_levels(self, levels: [Level]) -> Bool {
-  first = @columns.first() else return false
-  are_rising(levels) and every top: Int {
-    @has_summary(top, summary_at(levels, Summary.of_column(first, 0), top))
-  }
-}
-
 // Returns how the strip's summary changes as the rectangle moves up.
 fn levels_of(scratch: Scratch, shape: Shape, take strip: Strip) -> Spool<Level> {
   spec span = (old strip).span(shape)
@@ -233,42 +180,6 @@ fn levels_of(scratch: Scratch, shape: Shape, take strip: Strip) -> Spool<Level> 
   }
 
   levels
-}
-
-spec fn Strip.end(self) -> Int { @columns.records.last() else @after }
-spec fn Strip.has(self, x: Int) -> Bool { @after < x <= @end() }
-
-// Where the first `count` parts end.
-spec fn border(after: Int, parts: [Strip], count: Int) -> Int {
-  if 0 < count <= parts.size { parts[count - 1].end() } else { after }
-}
-
-spec fn are_side_by_side(after: Int, parts: [Strip]) -> Bool {
-  every index, part in parts {
-    part.after == border(after, parts, index) and part.after < part.end()
-  }
-}
-
-// The parts leave no gap, and each has just the columns that fall in it.
-spec fn is_cut(after: Int, columns: [Int], parts: [Strip]) -> Bool {
-  are_side_by_side(after, parts)
-    and border(after, parts, parts.size) == (columns.last() else after)
-    and every part in parts { is_stretch_of(columns, part.after, part.columns.records) }
-}
-
-spec fn is_stretch_of(columns: [Int], after: Int, stretch: [Int]) -> Bool {
-  end = stretch.last() else return false
-  is_rising(stretch) and every x: Int { stretch.has(x) == (columns.has(x) and after < x <= end) }
-}
-
-spec fn with_steps_between(points: [Point], shape: Shape, after: Int, end: Int) -> [Point] {
-  points.filter(point => after < point.x <= end or after < point.x + shape.width + 1 <= end)
-}
-
-spec fn Span.is_divided_into(self, parts: [Strip]) -> Bool {
-  is_cut(@after, @columns, parts) and every part in parts {
-    part.points.records == with_steps_between(@points, @shape, part.after, part.end())
-  }
 }
 
 // Cuts a strip into narrower ones, which may have to be cut again.
