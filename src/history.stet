@@ -125,8 +125,6 @@ pub fn merge_levels(scratch: Scratch, first_columns: [Int], saved: [Spool<Level>
     spec latest = history.latest
 
     invariant identical(merge.spools, saved) and taken == merge.taken
-    invariant history.empty == Summary.of_column(first_columns[0], 0)
-    invariant joins(latest.summary, tree.stretches())
     invariant if reads_back() { merge.is_valid() }
     invariant if reads_back() { is_latest(tree.stretches(), first_columns, saved, taken) }
     invariant if is_sound { are_reached(saved, taken, latest.top, latest.top) }

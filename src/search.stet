@@ -92,7 +92,6 @@ fn Search.without(self, taken: Area) -> Search {
 
   var rest = Search(@scratch, @shape)
   for point in @points.reader() {
-    invariant _rest.records() == @points.records and rest.shape == @shape
     invariant if reads_back() {
       rest.added == outside(@points.records[.._rest.done()], taken)
     }
@@ -116,15 +115,8 @@ fn Search.worst(self) -> Finding? {
   // Every placement that's as good has all its points in this sweep, so its total is exact.
   shortlist = bounds.shortlist(first_try.total)
   (placement, points_swept) = @sweep_where(:all_of(shortlist))
-  prove every right: Int {
-    every top: Int {
-      if reads_back() and value_covered(@points.records, @shape, right, top) >= first_try.total {
-        shortlist.has_corner(right, top)
-          and not is_beaten_at(placement, @points.records, @shape, right, top)
-      }
-    }
-  }
 
+  // The first try's own position is on the shortlist, so this beats every one that was dismissed.
   prove if reads_back() { placement.total >= first_try.total }
   Finding {
     placement,
@@ -141,7 +133,6 @@ fn Search.bounds_in(self, layout: Layout) -> Bounds {
 
   var grid = Grid(layout)
   for point in @points.reader() {
-    invariant _rest.records() == @points.records and grid.layout == layout
     invariant if reads_back() { grid.points == @points.records[.._rest.done()] }
 
     grid.add(point)

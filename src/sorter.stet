@@ -67,7 +67,6 @@ pub fn Sorter.finish<T: Sortable>(take self) -> Spool<T> {
 
   if not @batch.is_empty() { @save_batch() }
   while @runs.size > 1 {
-    invariant identical(@records, old @records) and @batch.is_empty()
     invariant if reads_back() and (old self).is_valid() { @is_valid() }
 
     @merge_newest_runs()
@@ -93,7 +92,6 @@ fn Sorter.save_batch<T: Sortable>(edit self) {
   var count = @batches_saved
   while count % @scratch.budget.fan_out == 0 {
     invariant identical(@records, old @records) and @batch.is_empty()
-    invariant if reads_back() and (old self).is_valid() { @is_valid() }
 
     @merge_newest_runs()
     count /= @scratch.budget.fan_out

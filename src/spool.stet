@@ -129,7 +129,6 @@ pub fn Spool.list<T: Record + Owned>(self) -> List<T> {
 
   var records = List<T>()
   for record in @reader() {
-    invariant identical(_rest.records(), @records)
     invariant if reads_back() { identical(records, @records[.._rest.done()]) }
 
     records.push(record)

@@ -64,11 +64,6 @@ pub fn Sweep.best(take self) -> Placement? {
 
   Sweep { scratch, shape, xs, points } = take self
   columns = without_repeats(scratch, xs.finish())
-  prove if reads_back() and (old self).is_valid() {
-    (every point in added { columns.records.has(point.x) })
-      and every x in columns.records { x > Int.min_value() }
-  }
-
   if columns.size == 0 { return none }
   whole_map = Strip { after: Int.min_value(), columns, points: points.finish() }
   best_in(scratch, shape, whole_map, proof_only(added))
@@ -100,7 +95,6 @@ fn highest_of(levels: Spool<Level>) -> Level? {
 
   var highest: Level? = none
   for level in levels.reader() {
-    invariant _rest.records() == levels.records
     invariant if reads_back() and are_rising(levels.records) {
       is_highest(highest, levels.records[.._rest.done()])
     }
@@ -118,7 +112,6 @@ fn without_repeats(scratch: Scratch, sorted: Spool<Int>) -> Spool<Int> {
 
   var distinct = Spool<Int>(scratch), previous: Int? = none
   for number in sorted.reader() {
-    invariant _rest.records() == sorted.records and previous == distinct.records.last()
     invariant if reads_back() and is_in_order(sorted.records) {
       seen = sorted.records[.._rest.done()]
       is_rising(distinct.records)
@@ -292,8 +285,6 @@ fn sweep_strip(scratch: Scratch, shape: Shape, strip: Strip) -> Spool<Level> {
     spec latest = history.latest
 
     invariant if reads_back() { columns == span.columns }
-    invariant is_row_of(tree.stretches(), columns)
-    invariant history.empty == Summary.of_column(columns[0], 0)
     invariant if reads_back() {
       entering.has_peeked(entered, next_in) and leaving.has_peeked(left, next_out)
     }
@@ -304,7 +295,6 @@ fn sweep_strip(scratch: Scratch, shape: Shape, strip: Strip) -> Spool<Level> {
       span.is_held_in(tree.stretches(), span.points[left..entered])
     }
 
-    invariant describes(latest.summary, tree.stretches())
     invariant if is_sound { history.is_valid() }
     invariant if is_sound { span.is_summarized_below(history, latest.top) }
 

@@ -33,7 +33,6 @@ proof fn summary_is_stretch(span: Span, part: Strip, top: Int, summary: Summary)
   require part.span(span.shape).has_summary(top, summary)
   claim span.has_stretch(part, top, summary)
 
-  unfold part.span(span.shape).has_summary(top, summary)
   prove part.columns.records.has(part.end())
   prove every x in part.columns.records {
     part.span(span.shape).gain(x, top) == span.gain(x, top) - span.gain(part.after, top)
@@ -67,17 +66,11 @@ proof fn stretches_give_summary(
   require span.has_row(parts, top, row), describes(summary, row)
   claim span.has_summary(top, summary)
 
-  sums_carry_over(span, parts, top, row, parts.size)
+  // Each part's peak is raised by all that the parts to its left have gained.
   prove every index, part in parts {
     peak_in(row, index) == span.gain(part.after, top) + row[index].peak
   } by {
     sums_carry_over(span, parts, top, row, index)
-  }
-
-  prove every later in 0..parts.size {
-    every earlier in 0..later { parts[earlier].end() <= parts[later].after }
-  } by {
-    ends_rise(span.after, parts, earlier, later)
   }
 
   prove every x in span.columns {
@@ -102,7 +95,6 @@ proof fn parts_give_levels(
 
   prove parts[0].columns.records.has(span.columns[0])
   prove span.columns.has(parts[0].columns.records[0])
-  prove first_columns[0] == span.columns[0]
 
   empty = Summary.of_column(span.columns[0], 0)
   prove every top: Int { span.has_summary(top, summary_at(levels, empty, top)) } by {

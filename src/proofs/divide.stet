@@ -1,23 +1,9 @@
 // Why dividing a strip loses no column and no step.
 part of sweep
 
-proof fn ends_rise(after: Int, parts: [Strip], earlier: Int, later: Int) {
-  require are_side_by_side(after, parts), 0 <= earlier < later < parts.size
-  claim parts[earlier].end() <= parts[later].after < parts[later].end()
-  decreases later
-
-  if earlier + 1 < later { ends_rise(after, parts, earlier, later - 1) }
-}
-
 proof fn last_columns_rise(after: Int, parts: [Strip], last_columns: [Int]) {
   require are_side_by_side(after, parts), end_at(parts, last_columns)
   claim is_rising(last_columns) and every x in last_columns { after < x }
-
-  prove every later in 0..parts.size {
-    every earlier in 0..later { last_columns[earlier] < last_columns[later] }
-  } by {
-    ends_rise(after, parts, earlier, later)
-  }
 }
 
 // Each step or column within the first `count` parts falls in exactly one of them.

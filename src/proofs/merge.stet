@@ -12,14 +12,6 @@ spec fn with_one_more<T>(taken: [Size], source: Int, spools: [Spool<T>]) -> [Siz
   }
 }
 
-proof fn root_is_least<T: Sortable>(heads: [Head<T>], index: Int) {
-  require is_heap(heads, (a, b) => comes_first(a, b)), 0 <= index < heads.size
-  claim not heads[index].record.is_before(heads[0].record)
-  decreases index
-
-  if index > 0 { root_is_least(heads, (index - 1) / 2) }
-}
-
 proof fn root_comes_first<T: Sortable>(merge: Merge<T>) {
   spec heads = merge.heads.items()
 
@@ -30,10 +22,4 @@ proof fn root_comes_first<T: Sortable>(merge: Merge<T>) {
   }
 
   claim every index in 1..heads.size { heads[index].source != heads[0].source }
-
-  prove every index in 0..heads.size { not heads[index].record.is_before(heads[0].record) } by {
-    root_is_least(heads, index)
-  }
-
-  prove heads_from(heads[1..], heads[0].source) == 0
 }

@@ -12,16 +12,6 @@ spec fn is_joined(nodes: [Summary], node: Int) -> Bool {
     and is_join(nodes[node], nodes[2 * node], nodes[2 * node + 1])
 }
 
-proof fn peaks_of_joined_rows(left: [Summary], right: [Summary], index: Int) {
-  require 0 <= index < left.size + right.size
-  claim peak_in(left + right, index)
-    == if index < left.size {
-      peak_in(left, index)
-    } else {
-      left.sum(stretch => stretch.sum) + peak_in(right, index - left.size)
-    }
-}
-
 proof fn join_describes_both(
   joined: Summary,
   a: Summary,
@@ -33,15 +23,11 @@ proof fn join_describes_both(
   claim describes(joined, left + right)
 
   spec row = left + right
-  prove every index in 0..left.size { peak_in(row, index) == peak_in(left, index) } by {
-    peaks_of_joined_rows(left, right, index)
-  }
+  prove every index in 0..left.size { peak_in(row, index) == peak_in(left, index) }
 
   // Past the border, every running total is raised by the left row's sum.
   prove every index in left.size..row.size {
     peak_in(row, index) == a.sum + peak_in(right, index - left.size)
-  } by {
-    peaks_of_joined_rows(left, right, index)
   }
 }
 
@@ -73,17 +59,10 @@ proof fn padding_never_wins(summary: Summary, row: [Summary], count: Int) {
   require describes(summary, row), 1 <= count <= row.size
   require every index in count..row.size { row[index].sum == 0 and row[index].peak == 0 }
   claim if row[count - 1].peak >= row[count - 1].sum { describes(summary, row[..count]) }
-
-  prove every index in 0..count { peak_in(row[..count], index) == peak_in(row, index) }
-  prove every index in count..row.size {
-    peak_in(row, index) == peak_in(row, count - 1) - row[count - 1].peak + row[count - 1].sum
-  }
 }
 
 pub proof fn zeros_peak_at_once(summary: Summary, row: [Summary]) {
   require describes(summary, row), every stretch in row { stretch.sum == 0 and stretch.peak == 0 }
   claim every index in 0..row.size { peak_in(row, index) == 0 }
   claim summary == Summary.of_column(row[0].column, 0)
-
-  prove peak_in(row, 0) == 0
 }

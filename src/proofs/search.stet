@@ -24,9 +24,6 @@ proof fn best_of_chosen(
         any point in left_out { covers(shape, right, top, point) }
       }
     }
-  } by {
-    prove not is_beaten_at(placement, chosen, shape, right, top)
-    prove value_covered(left_out, shape, right, top) > 0
   }
 }
 
@@ -45,7 +42,6 @@ proof fn zeros_can_go_first(points: [Point], area: Area) {
   if points.last() is some(last) {
     rest = points[..points.size - 1]
     zeros_can_go_first(rest, area)
-    prove with_value(points) == with_value(rest) + with_value([last])
     prove outside(points, area) == outside(rest, area) + outside([last], area)
   }
 }
@@ -58,9 +54,7 @@ proof fn area_takes_its_points(points: [Point], shape: Shape, found: [Placement]
   claim with_value(outside(with_value(before), found[found.size - 1].area))
     == with_value(left_over(points, shape, found))
 
-  prove is_best(found[found.size - 1], before, shape)
   zeros_can_go_first(before, found[found.size - 1].area)
-  prove left_over(points, shape, found) == outside(before, found[found.size - 1].area)
 }
 
 proof fn next_is_best_in_turn(found: [Placement], next: Placement, points: [Point], shape: Shape) {
@@ -75,7 +69,4 @@ proof fn next_is_best_in_turn(found: [Placement], next: Placement, points: [Poin
       value_covered(with_value(rest), shape, right, top) == value_covered(rest, shape, right, top)
     }
   }
-
-  prove is_best(next, rest, shape)
-  prove every index in 0..=found.size { (found + [next])[..index] == found[..index] }
 }

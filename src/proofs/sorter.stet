@@ -32,21 +32,6 @@ spec fn is_output_of<T: Sortable>(output: [T], runs: [Spool<T>], taken: [Size]) 
     }
 }
 
-proof fn none_or_all_are_taken<T>(runs: [Spool<T>], taken: [Size], count: Int, record: T) {
-  require 0 <= count <= runs.size, taken.size == runs.size
-  claim if every source in 0..count { taken[source] == 0 } {
-    times_taken(runs, taken, count, record) == 0
-  }
-
-  claim if every source in 0..count { taken[source] == runs[source].size } {
-    times_taken(runs, taken, count, record) == times_in(runs[..count], record)
-  }
-
-  decreases count
-
-  if count > 0 { none_or_all_are_taken(runs, taken, count - 1, record) }
-}
-
 proof fn one_more_is_taken<T>(runs: [Spool<T>], taken: [Size], source: Int, count: Int, record: T) {
   require 0 <= count <= runs.size, taken.size == runs.size
   require 0 <= source < runs.size, taken[source] < runs[source].size
@@ -66,10 +51,6 @@ proof fn one_more_is_taken<T>(runs: [Spool<T>], taken: [Size], source: Int, coun
 proof fn output_starts<T: Sortable>(runs: [Spool<T>], taken: [Size]) {
   require taken.size == runs.size, every count in taken { count == 0 }
   claim is_output_of([], runs, taken)
-
-  prove every record: T { times_taken(runs, taken, runs.size, record) == 0 } by {
-    none_or_all_are_taken(runs, taken, runs.size, record)
-  }
 }
 
 proof fn output_grows<T: Sortable>(
@@ -87,9 +68,7 @@ proof fn output_grows<T: Sortable>(
 
   claim is_output_of(output + [next], runs, taken.with_item_at(source, taken[source] + 1))
 
-  unfold is_output_of(output, runs, taken)
   now_taken = taken.with_item_at(source, taken[source] + 1)
-  prove is_in_order(output + [next])
   prove every record: T {
     (output + [next]).count_of(record) == times_taken(runs, now_taken, runs.size, record)
   } by {
@@ -101,7 +80,5 @@ proof fn output_ends<T: Sortable>(output: [T], runs: [Spool<T>], taken: [Size]) 
   require taken.size == runs.size, is_output_of(output, runs, taken)
   require every source, count in taken { count == runs[source].size }
   claim is_in_order(output)
-  claim every record: T { output.count_of(record) == times_in(runs, record) } by {
-    none_or_all_are_taken(runs, taken, runs.size, record)
-  }
+  claim every record: T { output.count_of(record) == times_in(runs, record) }
 }

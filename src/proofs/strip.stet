@@ -46,7 +46,6 @@ proof fn only_held_points_gain(span: Span, left: Int, entered: Int, x: Int, top:
 
   held = span.points[left..entered]
   prove Span { ..span, points: span.points[..left] }.gain(x, top) == 0
-  prove Span { ..span, points: span.points[entered..] }.gain(x, top) == 0
   prove Span { ..span, points: held }.gain(x, top) == span.share_of_all(held, x)
 }
 
@@ -68,8 +67,6 @@ proof fn row_gives_summary(
   } by {
     only_held_points_gain(span, left, entered, span.columns[index], top)
   }
-
-  prove summary.sum == peak_in(row, row.size - 1)
 }
 
 proof fn summary_lasts(

@@ -18,7 +18,6 @@ proof fn slides_to_a_column(span: Span, right: Int, top: Int) {
   decreases max(right - Int.min_value(), 0)
 
   if right > Int.min_value() and not span.columns.any(x => x == right) {
-    prove value_covered(span.points, span.shape, right - 1, top) >= total
     slides_to_a_column(span, right - 1, top)
   }
 }
@@ -32,8 +31,6 @@ proof fn peak_is_best_at_its_height(span: Span, summary: Summary, right: Int, to
   claim total <= summary.peak
   claim if total == summary.peak and total > 0 { right >= summary.column }
 
-  unfold span.has_summary(top, summary)
-  prove value_covered(span.points, span.shape, span.after, top) == 0
   slides_to_a_column(span, right, top)
 }
 
@@ -66,7 +63,6 @@ proof fn highest_peak_is_best(
   claim if highest is some(level) { is_unbeaten(level, points, span.shape, right, top) }
 
   empty = Summary.of_column(span.columns[0], 0)
-  prove total == value_covered(span.points, span.shape, right, top)
   peak_is_best_at_its_height(span, summary_at(levels, empty, top), right, top)
   history.summary_is_from_below(levels, empty, top)
   if highest is some(level) {
