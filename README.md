@@ -76,7 +76,7 @@ in a scratch file or its buffer reads back as it was written:
 The claim is on `Query.run` in src/query.stet, and src/coverage.stet defines its terms. It rests on
 these, which are proved on the same condition:
 - Some real placement reaches the total to beat. One that matches or beats it is never dismissed,
-  and keeps every site that it covers.
+  and keeps all the value that it covers.
 - Sorting puts the records in order, and loses and repeats none.
 - A site's value starts to count at one x and stops at another. Each such step falls in exactly one
   strip, unless it's beyond the last column.
