@@ -160,6 +160,22 @@ test "a site that's filtered out is neither counted nor listed" with scenarios {
   })
 }
 
+test "a no-break space around a heading or a cell is dropped like any other" with scenarios {
+  (heading, row) = each(
+    ("kind\u{a0}", "mill,20,10,100,shop"),
+    ("kind", "mill,20,10,100,shop\u{a0}"),
+    ("kind", "\u{a0}mill,20,10,100,shop"),
+    ("kind", "mill,\u{a0}20,10\u{a0},100\u{a0},shop"),
+  )
+
+  with_town(() => {
+    expect run_command("db load -", input: "id,x,y,value,{heading}\n{row}\n")
+      == printed("added 0, replaced 1\n")
+    expect run_command("db worst --width 10 --height 10 --kind shop --summary")
+      == printed("placement 1: total 400, sites 2, x 10 to 20, y 0 to 10\n")
+  })
+}
+
 // The whole output of `worst`, for sites whose ids are their positions in the list.
 fn modeled_report(points: [Point], shape: Shape, count: Int) -> Text {
   var is_taken = List.filled(points.size, false), sections = List<Text>()
