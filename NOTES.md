@@ -32,7 +32,8 @@ SPEC.md is a short brief. These choices were made without the owner.
 - So that sums fit in 64 bits, coordinates are within ±10^18, sizes are at most 2 × 10^18, and a
   store's values add up to at most 2^63 - 1.
 - The CSV's columns are found by name, in any order and any case. `kind` is optional, and unknown
-  columns are ignored. Spaces around a cell are dropped.
+  columns are ignored. Spaces of any kind around a cell's text are dropped. If it has quotes,
+  a space outside them refuses the row.
 - One bad row, or an id that's in the input twice, refuses the whole load. One unknown id refuses
   the whole removal.
 - Ids and kinds are compared exactly, and ids are sorted by their bytes. Sites are printed just as

@@ -2,6 +2,7 @@
 import csv
 import io
 import system
+import unicode
 import ./geometry { Coordinate, Value }
 import ./site { Id, Site }
 
@@ -29,7 +30,7 @@ type Columns { id: Size, x: Size, y: Size, value: Size, kind: Size? }
 
 fn Columns.of(headings: [Text]) -> Columns? {
   // Otherwise a column headed "Kind" would be passed over, and its sites missed by a filter.
-  names = headings.map(name => name.trim().lower_ascii())
+  names = headings.map(name => unicode.trim(name).lower_ascii())
   if ["id", "x", "y", "value", "kind"].any(wanted => names.count(name => name == wanted) > 1) {
     return none
   }
@@ -43,14 +44,16 @@ fn Columns.of(headings: [Text]) -> Columns? {
   }
 }
 
+fn cell(row: [Text], column: Size) -> Str { unicode.trim(row[column]) }
+
 fn Columns.site_in(self, row: [Text]) -> Site {
   Site {
-    id: Id.of(row[@id].trim()) else fail Problem.no_id,
-    x: Coordinate.of(row[@x].trim().to_int() else fail Problem.bad_x) else fail Problem.bad_x,
-    y: Coordinate.of(row[@y].trim().to_int() else fail Problem.bad_y) else fail Problem.bad_y,
-    value: Value.of(row[@value].trim().to_int() else fail Problem.bad_value)
+    id: Id.of(cell(row, @id)) else fail Problem.no_id,
+    x: Coordinate.of(cell(row, @x).to_int() else fail Problem.bad_x) else fail Problem.bad_x,
+    y: Coordinate.of(cell(row, @y).to_int() else fail Problem.bad_y) else fail Problem.bad_y,
+    value: Value.of(cell(row, @value).to_int() else fail Problem.bad_value)
       else fail Problem.bad_value,
-    kind: if @kind is some(index) { row[index].trim() } else { "" },
+    kind: if @kind is some(column) { cell(row, column) } else { "" },
   }
 }
 
