@@ -176,6 +176,20 @@ test "a no-break space around a heading or a cell is dropped like any other" wit
   })
 }
 
+test "a second limit never silently replaces the first" with scenarios {
+  (option, values) = each(
+    ("--within", ["0,0,20,20", "80,70,90,80"]),
+    ("--min-value", ["400", "100"]),
+    ("--max-value", ["100", "400"]),
+  )
+
+  command = each("list", "worst --width 10 --height 10")
+  with_town(() => {
+    expect run_command("db {command} {option} {values[0]} {option} {values[1]}")
+      == failed(2, "{option} was given twice (see --help)")
+  })
+}
+
 // The whole output of `worst`, for sites whose ids are their positions in the list.
 fn modeled_report(points: [Point], shape: Shape, count: Int) -> Text {
   var is_taken = List.filled(points.size, false), sections = List<Text>()
