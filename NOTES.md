@@ -40,6 +40,7 @@ SPEC.md is a short brief. These choices were made without the owner.
   they're stored, with nothing escaped for a spreadsheet.
 - A site has to pass every filter, and their limits are inclusive. `--within` chooses sites, and the
   rectangle may stick out of that area.
+- An option that's given twice is refused, except for `--kind`.
 - Changes wait their turn. A search doesn't wait, and sees the store as it was when it began.
 - `--memory` is at least 64K, where K, M and G are powers of 1,024. Rows are always held whole, a
   few at a time, so very long ones can exceed it. So can a quote that's never closed, which makes the

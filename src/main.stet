@@ -118,7 +118,7 @@ fn run(options: Options) {
 }
 
 fn main() -> u8 {
-  options = cli.read<Options>("crowded") catch e { return cli.report(e) }
+  options = cli.read<Options>("crowded", reject_repeats: true) catch e { return cli.report(e) }
   run(options) catch failure {
     exit_code: u8 = match failure {
       site_csv.BadInput(_) | store.Refusal(_) | site_file.TooMuchValue(_) => 1
