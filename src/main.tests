@@ -40,6 +40,16 @@ test "loading a file again changes nothing" with scenarios {
   })
 }
 
+test "a CR LF inside quotes is kept, so a list loads back as the same sites" with scenarios {
+  input = site_csv.header + "\"unit 1\r\r\nmill\",1,2,3,\"shop\r\nand home\"\n"
+  scenarios.run(main, autostart: false, () => {
+    expect run_command("db load -", input: input) == printed("added 1, replaced 0\n")
+    expect run_command("db load -", input: run_command("db list").stdout)
+      == printed("added 0, replaced 1\n")
+    expect run_command("db list") == printed(input)
+  })
+}
+
 type SmallId = Int where 0 <= it <= 9
 
 test "the store agrees with a plain map" (loads: [List<(SmallId, u8)>; 3]) with scenarios {
