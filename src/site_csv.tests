@@ -20,6 +20,36 @@ test "a written row reads back" (x: Coordinate, y: Coordinate, value: Value) {
   expect parse(header + row_of(site)) == [site]
 }
 
+// Everything that means something to a reader of lines or of CSV.
+table Piece  | content: Str {
+  letter     | "a"
+  accent     | "é"
+  comma      | ","
+  quote      | "\""
+  space      | " "
+  wide_space | "\u{a0}"
+  cr         | "\r"
+  lf         | "\n"
+  cr_lf      | "\r\n"
+  mark       | "\u{feff}"
+}
+
+fn text_of(pieces: [Piece]) -> Text { pieces.map(piece => piece.content).join("") }
+
+test "so does any id and kind, less the spaces around them" (cells: List<(List<Piece>, Text)>) {
+  var input = copy header, expected = List<Site>()
+  for (pieces, other) in cells {
+    for (id, kind) in [(text_of(pieces), copy other), (copy other, text_of(pieces))] {
+      if unicode.trim(id).is_empty() { continue }
+      site = Site { id, x: 1, y: 2, value: 3, kind }
+      input.add(row_of(site))
+      expected.push(Site { ..site, id: unicode.trim(id), kind: unicode.trim(kind) })
+    }
+  }
+
+  expect parse(input) == expected
+}
+
 test "a header has to name each column once" {
   text = each("", "\n", "id,x,y\n", "a,1,2,3\n", "id,x,y,value,X\n")
   expect parse(text) fails BadInput.row(1, :no_header)
