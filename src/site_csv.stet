@@ -1,6 +1,7 @@
 // Reads and writes sites as CSV.
 import csv
 import io
+import streams
 import system
 import unicode
 import ./geometry { Coordinate, Value }
@@ -29,8 +30,9 @@ pub BadInput is Shown {
 type Columns { id: Size, x: Size, y: Size, value: Size, kind: Size? }
 
 fn Columns.of(headings: [Text]) -> Columns? {
-  // Otherwise a column headed "Kind" would be passed over, and its sites missed by a filter.
-  names = headings.map(name => unicode.trim(name).lower_ascii())
+  // Otherwise a column headed "Kind" would be passed over, and its sites missed by a filter. The
+  // reader drops one byte-order mark, but a file that was converted twice can have another.
+  names = headings.map(name => unicode.trim(name.trim_prefix("\u{feff}")).lower_ascii())
   if ["id", "x", "y", "value", "kind"].any(wanted => names.count(name => name == wanted) > 1) {
     return none
   }
@@ -61,8 +63,9 @@ fn Columns.site_in(self, row: [Text]) -> Site {
 pub fn read<E>(take input: io.Reader, visit: fn(Site) fails E) {
   var rows = csv.named_line_reader(','), columns: Columns? = none
   rows.max_row_bytes = system.no_limit
-  input.each_line(line => {
-    result = rows.add_line(line)
+  var lines = streams.LineReader.new(system.no_limit)
+  while lines.next(() => input.next()) catch streams.LineTooLong(_) { panic("there's no limit") } {
+    result = rows.add_line(lines.line_with_ending())  // Inside quotes, the ending is the cell's.
     if result is :invalid(kind) { fail BadInput.syntax(rows.error_line(), kind) }
     if columns is none and not rows.names.is_empty() {
       columns = Columns.of(rows.names) else fail BadInput.row(rows.line, :no_header)
@@ -73,7 +76,7 @@ pub fn read<E>(take input: io.Reader, visit: fn(Site) fails E) {
       next = known.site_in(rows.row) catch problem { fail BadInput.row(rows.line, problem) }
       visit(next)
     }
-  })
+  }
 
   if rows.end() is :invalid(kind) { fail BadInput.syntax(rows.error_line(), kind) }
   if columns is none { fail BadInput.row(1, :no_header) }

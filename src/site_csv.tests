@@ -13,6 +13,7 @@ test "columns are found by name, and the kind is optional" {
   expect parse("\u{feff}Value,note,ID, y,x\r\n\r\n5,hello, a ,-2, 1\r\n")
     == [Site { id: "a", x: 1, y: -2, value: 5, kind: "" }]
   expect parse(header).is_empty()
+  expect parse("\u{feff}\u{feff}kind,id,x,y,value\nhome,a,1,2,3")[0].kind == "home"
 }
 
 test "a written row reads back" (x: Coordinate, y: Coordinate, value: Value) {
