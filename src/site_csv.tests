@@ -16,6 +16,11 @@ test "columns are found by name, and the kind is optional" {
   expect parse("\u{feff}\u{feff}kind,id,x,y,value\nhome,a,1,2,3")[0].kind == "home"
 }
 
+test "two unknown columns may have the same name" {
+  expect parse("id,x,unit,y,unit,value\na,1,m,2,m,3\n")
+    == [Site { id: "a", x: 1, y: 2, value: 3, kind: "" }]
+}
+
 test "a written row reads back" (x: Coordinate, y: Coordinate, value: Value) {
   site = Site { id: "a,\"b\"", x, y, value, kind: "two\nlines é" }
   expect parse(header + row_of(site)) == [site]
