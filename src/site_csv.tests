@@ -56,6 +56,23 @@ test "so does any id and kind, less the spaces around them" (cells: List<(List<P
   expect parse(input) == expected
 }
 
+type Place = Int where 0 <= it <= 5
+data UnknownColumn { place: Place, name: List<Piece>, content: List<Piece> }
+
+test "no unknown column changes the site that's read" (unknown: List<UnknownColumn>) {
+  var names: List<Text> = ["id", "x", "y", "value", "kind"]
+  var row: List<Text> = ["a", "1", "2", "3", "home"]
+  for column in unknown {
+    names.insert(column.place, text_of(column.name))
+    row.insert(column.place, text_of(column.content))
+  }
+
+  var writer = csv.Writer.for_programs(',')
+  writer.write_row(names)
+  writer.write_row(row)
+  expect parse(writer.take_text()) == [Site { id: "a", x: 1, y: 2, value: 3, kind: "home" }]
+}
+
 test "a header has to name each column once" {
   text = each("", "\n", "id,x,y\n", "a,1,2,3\n", "id,x,y,value,X\n")
   expect parse(text) fails BadInput.row(1, :no_header)
