@@ -61,8 +61,11 @@ fn Columns.site_in(self, row: [Text]) -> Site {
 
 // Visits the site in each row, and stops at the first row that's invalid.
 pub fn read<E>(take input: io.Reader, visit: fn(Site) fails E) {
-  var rows = csv.named_line_reader(','), columns: Columns? = none
-  rows.max_row_bytes = system.no_limit
+  // Unknown columns may share a name. `Columns.of` refuses a known one that's repeated.
+  header_rules = csv.HeaderRules { duplicate_names: :first }
+  var rows =
+    csv.named_line_reader_with(csv.Options { header_rules, max_row_bytes: system.no_limit })
+  var columns: Columns? = none
   var lines = streams.LineReader.new(system.no_limit)
   while lines.next(() => input.next()) catch streams.LineTooLong(_) { panic("there's no limit") } {
     result = rows.add_line(lines.line_with_ending())  // Inside quotes, the ending is the cell's.

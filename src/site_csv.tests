@@ -76,6 +76,8 @@ test "no unknown column changes the site that's read" (unknown: List<UnknownColu
 test "a header has to name each column once" {
   text = each("", "\n", "id,x,y\n", "a,1,2,3\n", "id,x,y,value,X\n")
   expect parse(text) fails BadInput.row(1, :no_header)
+  repeated = each("id", "x", "y", "value", "kind")
+  expect parse("id,x,y,value,kind,{repeated}\n") fails BadInput.row(1, :no_header)
 }
 
 test "a bad row is reported with its line" {
