@@ -18,17 +18,23 @@ if not shutil.which("time") or subprocess.run(["time", "-f%M", "-opeak", "true"]
     sys.exit()
 
 
-def peak_of(arguments, memory):
+def peak_of(arguments, memory, refused_line=None):
+    """Expects the command to succeed, or else to refuse that line of its input."""
     measured = ["time", "-f%M", "-opeak", *command(*arguments.split(), "--memory", f"{memory}K")]
-    subprocess.run(measured, stdout=subprocess.DEVNULL, check=True)
+    run = subprocess.run(measured, stdout=subprocess.DEVNULL, stderr=subprocess.PIPE, text=True)
+    if refused_line is None:
+        assert run.returncode == 0, (arguments, run)
+    else:
+        assert run.returncode == 1, (arguments, run)
+        assert run.stderr.startswith(f"crowded: line {refused_line}: "), (arguments, run)
     with open("peak") as peak:
-        return int(peak.read())
+        return int(peak.read().split()[-1])
 
 
-def check(commands, memories):
+def check(commands, memories, refused_line=None):
     for memory in memories:
         for arguments in commands:
-            peak = peak_of(arguments, memory)
+            peak = peak_of(arguments, memory, refused_line)
             assert peak <= memory + OVERHEAD, f"`{arguments}` used {peak}K with --memory {memory}K"
 
 
@@ -52,6 +58,13 @@ check([LOAD, SMALL, WHOLE_MAP, "list", "remove P7"], [64, 4 * MEGABYTE, 16 * MEG
 # That only shows something if these sites would take far more when nothing holds them back.
 for arguments in [LOAD, SMALL, WHOLE_MAP]:
     assert peak_of(arguments, 1024 * MEGABYTE) > 16 * MEGABYTE + OVERHEAD, arguments
+
+# A quote that's never closed would make the rest of the input one row.
+with open("sites.csv") as file:
+    rows = file.read().removeprefix(HEADER)
+with open("unclosed.csv", "w") as file:
+    file.write(HEADER + '"' + rows)
+check(["load unclosed.csv"], [64, 4 * MEGABYTE], refused_line=2)
 
 # Long rows are held whole, but only a few at a time.
 shutil.rmtree("db")
