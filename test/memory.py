@@ -59,12 +59,19 @@ check([LOAD, SMALL, WHOLE_MAP, "list", "remove P7"], [64, 4 * MEGABYTE, 16 * MEG
 for arguments in [LOAD, SMALL, WHOLE_MAP]:
     assert peak_of(arguments, 1024 * MEGABYTE) > 16 * MEGABYTE + OVERHEAD, arguments
 
-# A quote that's never closed would make the rest of the input one row.
+# Each of these makes one row of all the sites. It's refused before it fills the memory.
 with open("sites.csv") as file:
     rows = file.read().removeprefix(HEADER)
-with open("unclosed.csv", "w") as file:
-    file.write(HEADER + '"' + rows)
-check(["load unclosed.csv"], [64, 4 * MEGABYTE], refused_line=2)
+for name, line, text in [
+    ("unclosed_quote", 2, HEADER + '"' + rows),
+    ("quote_closed_late", 2, HEADER + '"' + rows + '",1,1\n'),
+    ("quote_in_header", 1, '"' + HEADER + rows),
+    ("only_crs", 1, (HEADER + rows).replace("\n", "\r")),
+    ("no_line_endings", 2, HEADER + rows.replace("\n", "")),
+]:
+    with open(name, "w") as file:
+        file.write(text)
+    check([f"load {name}"], [64, 4 * MEGABYTE], refused_line=line)
 
 # Long rows are held whole, but only a few at a time.
 shutil.rmtree("db")
