@@ -42,6 +42,7 @@ SPEC.md is a short brief. These choices were made without the owner.
   rectangle may stick out of that area.
 - An option that's given twice is refused, except for `--kind`.
 - Changes wait their turn. A search doesn't wait, and sees the store as it was when it began.
-- `--memory` is at least 64K, where K, M and G are powers of 1,024. Rows are always held whole, a
-  few at a time, so very long ones can exceed it. So can a quote that's never closed, which makes the
-  rest of the input one row. The placements found are all held too.
+- `--memory` is at least 64K, where K, M and G are powers of 1,024. A load refuses a row that's
+  longer than a sixteenth of it (4M by default), but always accepts 128K. A row may have one cell for
+  each 8 bytes of that limit, so at least 16,384. Rows are held whole, so those that were loaded with
+  more memory can exceed it. The placements found are all held too.

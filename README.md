@@ -42,7 +42,8 @@ The last command prints:
 - `list` and `worst` take the filters `--kind KIND` (which can be repeated), `--min-value N`,
   `--max-value N` and `--within LEFT,BOTTOM,RIGHT,TOP`.
 - `--memory SIZE` (64M by default) is roughly how much to work in, on top of a few megabytes. The
-  rest spills into the store's folder, or into `--scratch FOLDER`.
+  rest spills into the store's folder, or into `--scratch FOLDER`. A row of the CSV has to fit in a
+  sixteenth of it, or in 128K.
 - It exits with 1 if the data is refused or there's no store, 2 for a wrong option or a file that
   can't be read or written, and 3 for a damaged file.
 
@@ -98,7 +99,8 @@ don't show that a search finishes, or that it never panics.
   Whole reports are compared with independent references on small generated maps, on a thin map of
   300,000 sites, and on 80,000 that are spread both ways: in towns, with a far outlier, and evenly.
 - That each command stays within `--memory` plus 4 MB, measured from 64K to 64M on 400,000 sites.
-  A load and a search are also measured on rows of 100 KB. That test needs GNU time.
+  They're also measured on the longest rows that a load accepts, and a load on input whose rows run
+  together. That test needs GNU time.
 - That the grid dismisses anything.
 - That a change is all or nothing under kills, power cuts, a failing disk and other commands running
   at once.

@@ -26,3 +26,7 @@ pub fn Budget.of(memory: Memory) -> Budget {
 
 // What the blocks of a merge may add up to. A block runs over by its last record.
 pub fn Budget.merge_bytes(self) -> Int { 2 * @fan_out * @block_bytes }
+
+// The longest row that a load accepts. It's a sixteenth of the memory, since a dozen copies of long
+// rows may be held at once.
+pub fn Budget.row_bytes(self) -> Size { (@sort_bytes / 2).clamp(128 * 1024, Size.largest()) }

@@ -68,7 +68,7 @@ fn load(folder: Path, scratch: Scratch, input_path: Path?) {
   input = io.reader_or_stdin(input_path)
   io.make_folders(folder)
   var incoming = Sorter<Site>(scratch)
-  site_csv.read(input, next => incoming.push(next))
+  site_csv.read(input, scratch.budget.row_bytes(), next => incoming.push(next))
   loaded = store.load(folder, incoming.finish())
   Console.print("added {loaded.added}, replaced {loaded.replaced}")
 }

@@ -82,6 +82,19 @@ test "a load that's refused changes nothing" with scenarios {
   })
 }
 
+test "a row that's too long for the memory loads with more" with scenarios {
+  input = site_csv.header + "long,1,1,1," + "k".repeat(128 * 1024) + "\n"
+  advice = "check its quotes and line endings, or raise --memory"
+  with_town(() => {
+    expect run_command("db load - --memory 2M", input: input)
+      == failed(1, "line 2: the row is too long: {advice}")
+    expect run_command("db list") == printed(town)
+    expect run_command("db load - --memory 3M", input: input) == printed("added 1, replaced 0\n")
+    expect run_command("db worst --width 0 --height 0 --max-value 1 --memory 64K")
+      == printed("placement 1: total 1, sites 1, x 1 to 1, y 1 to 1\n" + input)
+  })
+}
+
 test "sites are removed together or not at all" with scenarios {
   with_town(() => {
     expect run_command("db remove barn castle") == failed(1, "no site has the id castle")

@@ -2,10 +2,10 @@ import system { FakeDisk }
 
 with Fs, Disk, FileInfo, FileControl = FakeDisk.new()
 
-fn parse(text: [u8]) -> List<Site> {
+fn parse(text: [u8], max_row_bytes: Size = system.no_limit) -> List<Site> {
   Fs.files["in.csv"] = text
   var sites = List<Site>()
-  read(io.reader("in.csv"), site => sites.push(site))
+  read(io.reader("in.csv"), max_row_bytes, site => sites.push(site))
   sites
 }
 
@@ -92,6 +92,12 @@ test "a bad row is reported with its line" {
   expect parse(start + "b,1,2") fails BadInput.syntax(3, :wrong_cell_count)
   expect parse(start + "b,1,2,1,000") fails BadInput.syntax(3, :wrong_cell_count)
   expect parse(start + "\"b,1,2,3\nc,1,2,3") fails BadInput.syntax(3, :unclosed_quote)
+}
+
+test "a row may be as long as the limit, on one line or several" {
+  row = "a,1,2,3,\"" + each("a long kind", "a\nlong\nkind").repeat(4) + "\"\n"
+  expect parse(header + row, row.size).size == 1
+  expect parse(header + row, row.size - 1) fails BadInput.row(2, :too_long)
 }
 
 test "damaged input is read or refused, and never panics" (position: u8, new_byte: u8?) {

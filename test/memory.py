@@ -73,7 +73,20 @@ for name, line, text in [
         file.write(text)
     check([f"load {name}"], [64, 4 * MEGABYTE], refused_line=line)
 
+# Cells take far more memory than their text. The least memory has room for 16,384 columns.
+for columns, refused_line in [(16_384, None), (16_385, 1)]:
+    with open("wide.csv", "w") as file:
+        for row in ["id,x,y,value", "a,1,2,3"]:
+            file.write(row + ",cell" * (columns - 4) + "\n")
+    check(["load wide.csv"], [64], refused_line)
+
 # Long rows are held whole, but only a few at a time.
 shutil.rmtree("db")
 write_sites(300, "k" * 100_000)
 check([LOAD, WHOLE_MAP], [64, 4 * MEGABYTE])
+
+# So are the longest that a load accepts, which are a sixteenth of the memory, or else 128K.
+for memory, count in [(64, 300), (4 * MEGABYTE, 150), (16 * MEGABYTE, 40)]:
+    shutil.rmtree("db")
+    write_sites(count, "k" * (max(memory // 16, 128) * 1024 - 40))
+    check([LOAD, WHOLE_MAP, "list", "remove P7"], [memory])
