@@ -71,3 +71,14 @@ test "a file that's cut short after it was opened is noticed" {
   io.open_to_write("sites").resize(each(0..sites.size))
   expect sites.verify() fails Damaged { .. }
 }
+
+test "so is one that's overwritten in place by another of the same size" {
+  var revalued = copy three
+  revalued[1].value += 1
+  save_all(revalued, 1)
+  backup = copy Fs.files["sites"]
+  save_all(three, 1)
+  sites = open("sites") else panic("it was saved")
+  io.open_to_write("sites").write_at(0, backup)
+  expect sites.verify() fails Damaged { .. }
+}
