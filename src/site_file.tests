@@ -82,3 +82,32 @@ test "so is one that's overwritten in place by another of the same size" {
   io.open_to_write("sites").write_at(0, backup)
   expect sites.verify() fails Damaged { .. }
 }
+
+type SmallValue = Int where 0 <= it <= 2
+
+fn worth(values: [SmallValue; 3]) -> List<Site> {
+  List.filled_by(3, index => Site { ..three[index], value: values[index] })
+}
+
+test "an open file gives the sites that it had, or fails" (
+  had: [SmallValue; 3],
+  other: [SmallValue; 3],
+  block: u8,
+) {
+  save_all(worth(other), Int(block) + 1)
+  backup = copy Fs.files["sites"]
+  save_all(worth(had), Int(block) + 1)
+  sites = open("sites") else panic("it was saved")
+
+  // The other version is copied over it, a byte at a time.
+  for at, byte in backup {
+    io.open_to_write("sites").write_at(at, [byte])
+    var seen = List<Site>()
+    sites.each(each_site => seen.push(each_site)) catch Damaged(_) {
+      expect other != had
+      continue
+    }
+
+    expect seen == worth(had)
+  }
+}
