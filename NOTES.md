@@ -41,7 +41,8 @@ SPEC.md is a short brief. These choices were made without the owner.
 - A site has to pass every filter, and their limits are inclusive. `--within` chooses sites, and the
   rectangle may stick out of that area.
 - An option that's given twice is refused, except for `--kind`.
-- Changes wait their turn. A search doesn't wait, and sees the store as it was when it began.
+- Changes wait their turn. A search doesn't wait, and sees the store as it was when it began. If
+  another program overwrites the store's file meanwhile, the search reports it as damaged.
 - `--memory` is at least 64K, where K, M and G are powers of 1,024. A load refuses a row that's
   longer than a sixteenth of it (4M by default), but always accepts 128K. A row may have one cell for
   each 8 bytes of that limit, so at least 16,384. Rows are held whole, so those that were loaded with

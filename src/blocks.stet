@@ -17,6 +17,14 @@ pub Damaged is Shown {
 // A position between two blocks of a file.
 pub data Position { offset: Size = 0, checksum: u32 = 0 }
 
+// The end of a file whose last block is empty. That block's checksum stands for all the payloads.
+pub fn Position.at_end_of(file: io.File) -> Position {
+  size = file.size()
+  if size < header_size { fail Damaged { file: file.name } }
+  header = file.read_exact(size - header_size, header_size) else fail Damaged { file: file.name }
+  Position { offset: size, checksum: header.load_le32(12) }
+}
+
 // Returns the header that goes before this payload, and moves past the block.
 pub fn Position.header_for(edit self, payload: [u8]) -> List<u8> {
   @checksum = crc.crc32c(@checksum, payload)

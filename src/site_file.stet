@@ -46,14 +46,16 @@ fn write_block(edit position: Position, edit block: List<u8>, add: fn([u8]) fail
   block.clear()
 }
 
-pub type SiteFile { file: io.File, size: Size }
+// Every pass has to arrive at the end that the file had when it was opened. That notices another
+// version being written over it, as when a backup is restored with cp.
+pub type SiteFile { file: io.File, end: Position }
 
 // Returns none if there's no such file.
 pub fn open(path: Path) -> SiteFile? {
   file = io.open(path) catch io.Error { reason: :missing, .. } { return none }
   start = file.read_exact(0, signature.size) else fail Damaged { file: file.name }
   if start != signature.bytes { fail Damaged { file: file.name } }
-  SiteFile { size: file.size(), file }
+  SiteFile { end: Position.at_end_of(file), file }
 }
 
 // Visits the sites in the order of their ids. It may visit some before it comes upon damage.
@@ -74,10 +76,10 @@ pub fn SiteFile.verify(self) {
 fn SiteFile.each_block<E>(self, visit: fn([u8]) fails E) {
   var position = first_block, block = List<u8>()
   loop {
-    position.read(@file, @size, edit block)
+    position.read(@file, @end.offset, edit block)
     if block.is_empty() { break }
     visit(block)
   }
 
-  if position.offset != @size { fail Damaged { file: @file.name } }
+  if position != @end { fail Damaged { file: @file.name } }
 }

@@ -68,7 +68,7 @@ test "a damaged size is noticed before any memory is set aside for it" {
 test "a file that's cut short after it was opened is noticed" {
   save_all(three, 1)
   sites = open("sites") else panic("it was saved")
-  io.open_to_write("sites").resize(each(0..sites.size))
+  io.open_to_write("sites").resize(each(0..sites.end.offset))
   expect sites.verify() fails Damaged { .. }
 }
 
