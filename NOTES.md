@@ -10,6 +10,14 @@ SPEC.md is a short brief. These choices were made without the owner.
 - **May a further placement overlap an earlier one?** Yes, but it only counts the sites that are
   left over.
 - **Can a value be negative?** No. The grid's bounds rely on that, so such a row is refused.
+- **May a cell have a line break in it?** Yes, inside quotes, as CSV allows. But then two stray
+  quotes, such as ditto marks in one column, make one cell of the rows between them. Those sites are
+  left out, and only the count that `load` prints shows it. Refusing line breaks would stop that,
+  and would also refuse addresses that take several lines.
+- **Is it a mistake to ask for a `--kind` that no site has?** No, it just matches nothing. So a
+  misspelled kind lowers the total without a warning.
+- **How long may a row be?** A sixteenth of `--memory`, so 4M by default, and always at least
+  128K. With no limit, one quote that's never closed could use all the machine's memory.
 
 ## Rules that must always hold
 1. No upright rectangle of my size covers more value than the first placement, wherever the strips'
@@ -43,7 +51,6 @@ SPEC.md is a short brief. These choices were made without the owner.
 - An option that's given twice is refused, except for `--kind`.
 - Changes wait their turn. A search doesn't wait, and sees the store as it was when it began. If
   another program overwrites the store's file meanwhile, the search reports it as damaged.
-- `--memory` is at least 64K, where K, M and G are powers of 1,024. A load refuses a row that's
-  longer than a sixteenth of it (4M by default), but always accepts 128K. A row may have one cell for
-  each 8 bytes of that limit, so at least 16,384. Rows are held whole, so those that were loaded with
-  more memory can exceed it. The placements found are all held too.
+- `--memory` is at least 64K, where K, M and G are powers of 1,024. Rows are held whole, so those
+  that were loaded with more memory can exceed it. The placements found are all held too.
+- A row may have one cell for each 8 bytes of the longest row that's allowed, so at least 16,384.

@@ -45,7 +45,8 @@ The last command prints:
   rest spills into the store's folder, or into `--scratch FOLDER`. A row of the CSV has to fit in a
   sixteenth of it, or in 128K.
 - It exits with 1 if the data is refused or there's no store, 2 for a wrong option or a file that
-  can't be read or written, and 3 for a damaged file.
+  can't be read or written, and 3 for a damaged file. 101 means a panic, or that a change was made
+  and its message couldn't be printed.
 
 ## How it works
 
@@ -84,8 +85,9 @@ these, which are proved on the same condition:
 - The running total at a column is the value that the rectangle covers there, at every height and
   across the strips' borders.
 
-The proofs start at the sites that the store's file yields, and stop at the list of placements. They
-don't show that a search finishes, or that it never panics.
+The proofs start at the sites that `Query.run` takes from the store's file, and stop at the list of
+placements. That it takes every stored site is only tested. They don't show that a search finishes,
+or that it never fails or panics.
 
 **Checked on every search,** which panics before it prints any of the report if a check fails:
 - The sites within each placement are added up afresh from the store, and have to give its total.
@@ -99,7 +101,7 @@ don't show that a search finishes, or that it never panics.
   Whole reports are compared with independent references on small generated maps, on a thin map of
   300,000 sites, and on 80,000 that are spread both ways: in towns, with a far outlier, and evenly.
 - That each command stays within `--memory` plus 4 MB, measured from 64K to 64M on 400,000 sites.
-  They're also measured on the longest rows that a load accepts, and a load on input whose rows run
+  That's also measured on the longest rows that a load accepts, and on broken input whose rows run
   together. That test needs GNU time.
 - That the grid dismisses anything.
 - That a change is all or nothing under kills, power cuts, a failing disk and other commands running
