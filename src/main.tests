@@ -82,6 +82,24 @@ test "a load that's refused changes nothing" with scenarios {
   })
 }
 
+test "ditto marks refuse the load, and don't lose the sites between them" with scenarios {
+  input = """
+    id,x,y,value,street
+    a,0,0,100,High St
+    b,1,1,200,"
+    c,2,2,400,"
+    d,3,3,800,Low St
+
+    """
+
+  with_town(() => {
+    advice = "check for ditto marks, or use --multiline if cells take several lines"
+    expect run_command("db load -", input: input)
+      == failed(1, "line 3: a quote isn't closed on its line: {advice}")
+    expect run_command("db list") == printed(town)
+  })
+}
+
 test "a row that's too long for the memory loads with more" with scenarios {
   input = site_csv.header + "long,1,1,1," + "k".repeat(128 * 1024) + "\n"
   advice = "check its quotes and line endings, or raise --memory"
