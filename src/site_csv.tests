@@ -73,6 +73,48 @@ test "no unknown column changes the site that's read" (unknown: List<UnknownColu
   expect parse(writer.take_text()) == [Site { id: "a", x: 1, y: 2, value: 3, kind: "home" }]
 }
 
+// What a person might type in a cell, and what it says if its quotes are in order.
+table Typed    | written: Str     | meaning: Str? {
+  plain        | "High St"        | "High St"
+  empty        | ""               | ""
+  with_comma   | `"2, Low St"`    | "2, Low St"
+  with_quotes  | `"the ""Mill"""` | `the "Mill"`
+  quoted_ditto | `""""`           | `"`
+  ditto        | `"`              | none
+  opening      | `"1 High St`     | none
+  closing      | `Leeds"`         | none
+}
+
+data TypedLine { kind: Typed, street: Typed, has_cr: Bool, is_after_blank: Bool }
+
+fn TypedLine.ending(self) -> Str {
+  if @has_cr { "\r\n" } else { "\n" }
+}
+
+test "each line gives its own site, or the first that can't is refused" (
+  heading: Typed,
+  lines: List<TypedLine>,
+) {
+  var input = "id,x,y,value,kind,{heading.written}\n", expected = List<Site>()
+  var first_bad: Int? = if heading.meaning is none { 1 } else { none }
+  for index, line in lines {
+    if line.is_after_blank { input.add(line.ending()) }
+    input.add("{index},1,2,3,{line.kind.written},{line.street.written}{line.ending()}")
+    if line.kind.meaning is some(kind) and line.street.meaning is not none {
+      expected.push(Site { id: "{index}", x: 1, y: 2, value: 3, kind })
+    } else if first_bad is none {
+      first_bad = input.lines().size
+    }
+  }
+
+  sites = parse(input) catch BadInput(:row(line, _) | :syntax(line, _)) {
+    expect line == first_bad
+    return
+  }
+
+  expect sites == expected and first_bad is none
+}
+
 test "a header has to name each column once" {
   text = each("", "\n", "id,x,y\n", "a,1,2,3\n", "id,x,y,value,X\n")
   expect parse(text) fails BadInput.row(1, :no_header)
