@@ -10,10 +10,6 @@ SPEC.md is a short brief. These choices were made without the owner.
 - **May a further placement overlap an earlier one?** Yes, but it only counts the sites that are
   left over.
 - **Can a value be negative?** No. The grid's bounds rely on that, so such a row is refused.
-- **May a cell have a line break in it?** Yes, inside quotes, as CSV allows. But then two stray
-  quotes, such as ditto marks in one column, make one cell of the rows between them. Those sites are
-  left out, and only the count that `load` prints shows it. Refusing line breaks would stop that,
-  and would also refuse addresses that take several lines.
 - **Is it a mistake to ask for a `--kind` that no site has?** No, it just matches nothing. So a
   misspelled kind lowers the total without a warning.
 - **How long may a row be?** A sixteenth of `--memory`, so 4M by default, and always at least
@@ -29,6 +25,8 @@ SPEC.md is a short brief. These choices were made without the owner.
 5. The memory that I allow changes how long a search takes, and never its answer.
 6. A change to the store happens completely or not at all, and lasts once it's reported.
 7. A damaged store is reported, and never gives me an answer.
+8. When a load without `--multiline` succeeds, every line after the header that isn't blank has
+   given one site.
 
 ## Other rules
 - Of equally bad placements, the lowest wins, and then the leftmost. So it has a site on its top
@@ -42,6 +40,8 @@ SPEC.md is a short brief. These choices were made without the owner.
 - The CSV's columns are found by name, in any order and any case. `kind` is optional, and unknown
   columns are ignored. Spaces of any kind around a cell's text are dropped. If it has quotes,
   a space outside them refuses the row.
+- A line ends with LF or CR LF. Without `--multiline`, a quote that's still open there refuses the
+  load, in any column or in the header. The message gives that line and mentions `--multiline`.
 - One bad row, or an id that's in the input twice, refuses the whole load. One unknown id refuses
   the whole removal.
 - Ids and kinds are compared exactly, and ids are sorted by their bytes. Sites are printed just as

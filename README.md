@@ -39,6 +39,11 @@ The last command prints:
 
 - Coordinates and sizes are whole numbers in one unit, such as metres. Values are whole currency
   units. A site on the rectangle's edge is inside it.
+- A row of the CSV is one line, so `load` refuses a quoted cell that runs on past the end of its
+  line. If your cells really take several lines, use `load --multiline FILE`. **Ditto marks can lose
+  rows under that option,** without a warning: two `"` marks make one cell of everything between
+  them. So compare the count that it prints with the number of sites that you expect. You also need
+  it to load what `list` prints, if an id or a kind has a line break.
 - `list` and `worst` take the filters `--kind KIND` (which can be repeated), `--min-value N`,
   `--max-value N` and `--within LEFT,BOTTOM,RIGHT,TOP`.
 - `--memory SIZE` (64M by default) is roughly how much to work in, on top of a few megabytes. The
@@ -100,6 +105,8 @@ or that it never fails or panics.
 - Reading the options and the CSV, replacing and removing sites by id, and writing the report's text.
   Whole reports are compared with independent references on small generated maps, on a thin map of
   300,000 sites, and on 80,000 that are spread both ways: in towns, with a far outlier, and evenly.
+- That each line after the header that isn't blank gives one site, if a load without `--multiline`
+  succeeds.
 - That each command stays within `--memory` plus 4 MB, measured from 64K to 64M on 400,000 sites.
   That's also measured on the longest rows that a load accepts, and on broken input whose rows run
   together. That test needs GNU time.

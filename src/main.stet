@@ -26,10 +26,17 @@ data Options {
 }
 
 type Command =
-  | load(file: cli.FileOrDash)  // add the sites in a CSV file, or replace those with the same id
-  | remove(ids: Ids)            // remove the sites with these ids
-  | list(Filter)                // print the sites as CSV
-  | worst(Worst, Filter)        // find where a rectangle covers the most value
+  // add the sites in a CSV file, or replace those with the same id
+  | load(file: cli.FileOrDash, Load)
+  | remove(ids: Ids)      // remove the sites with these ids
+  | list(Filter)          // print the sites as CSV
+  | worst(Worst, Filter)  // find where a rectangle covers the most value
+
+data Load {
+  multiline: Bool,  // let a quoted cell take several lines, though ditto marks can then lose rows
+}
+
+Load is cli.Cli
 
 data Worst {
   width: Length,                    // the rectangle's size along x
@@ -64,11 +71,11 @@ MemoryOption is Shown, FromText {
   }
 }
 
-fn load(folder: Path, scratch: Scratch, input_path: Path?) {
+fn load(folder: Path, scratch: Scratch, input_path: Path?, options: Load) {
   input = io.reader_or_stdin(input_path)
   io.make_folders(folder)
   var incoming = Sorter<Site>(scratch)
-  site_csv.read(input, scratch.budget.row_bytes(), next => incoming.push(next))
+  site_csv.read(input, scratch.budget.row_bytes(), options.multiline, next => incoming.push(next))
   loaded = store.load(folder, incoming.finish())
   Console.print("added {loaded.added}, replaced {loaded.replaced}")
 }
@@ -110,7 +117,7 @@ fn run(options: Options) {
   }
 
   match options.command {
-    :load(file) => load(folder, scratch, file.path())
+    :load(file, load_options) => load(folder, scratch, file.path(), load_options)
     :remove(ids) => Console.print("removed {store.remove(folder, ids)}")
     :list(filter) => list(folder, filter)
     :worst(worst_options, filter) => worst(folder, scratch, worst_options, filter)

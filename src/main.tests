@@ -43,8 +43,8 @@ test "loading a file again changes nothing" with scenarios {
 test "a CR LF inside quotes is kept, so a list loads back as the same sites" with scenarios {
   input = site_csv.header + "\"unit 1\r\r\nmill\",1,2,3,\"shop\r\nand home\"\n"
   scenarios.run(main, autostart: false, () => {
-    expect run_command("db load -", input: input) == printed("added 1, replaced 0\n")
-    expect run_command("db load -", input: run_command("db list").stdout)
+    expect run_command("db load --multiline -", input: input) == printed("added 1, replaced 0\n")
+    expect run_command("db load --multiline -", input: run_command("db list").stdout)
       == printed("added 0, replaced 1\n")
     expect run_command("db list") == printed(input)
   })
@@ -71,7 +71,7 @@ test "a load that's refused changes nothing" with scenarios {
     start = "id,x,y,value\nnew,1,1,1\n"
     expect run_command("db load -", input: start + "odd,1,1,-5\n")
       == failed(1, "line 3: the value has to be a whole number from 0 to 2^63 - 1")
-    expect run_command("db load -", input: start + "\"odd,1,1,5\n")
+    expect run_command("db load --multiline -", input: start + "\"odd,1,1,5\n")
       == failed(1, "line 3: a quote isn't closed")
     expect run_command("db load -", input: start + "other,1,1,1\nnew,2,2,2\n")
       == failed(1, "the id new is in the input more than once")
@@ -93,9 +93,10 @@ test "ditto marks refuse the load, and don't lose the sites between them" with s
     """
 
   with_town(() => {
-    advice = "check for ditto marks, or use --multiline if cells take several lines"
-    expect run_command("db load -", input: input)
-      == failed(1, "line 3: a quote isn't closed on its line: {advice}")
+    expect run_command("db load -", input: input) == failed(
+      1,
+      "line 3: a quote isn't closed on its line: check for ditto marks, or use --multiline",
+    )
     expect run_command("db list") == printed(town)
   })
 }

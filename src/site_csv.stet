@@ -14,6 +14,7 @@ pub table Problem | message: LogLine {
   bad_y           | "y has to be a whole number from -10^18 to 10^18"
   bad_value       | "the value has to be a whole number from 0 to 2^63 - 1"
   too_long        | "the row is too long: check its quotes and line endings, or raise --memory"
+  runs_on         | "a quote isn't closed on its line: check for ditto marks, or use --multiline"
 }
 
 pub type BadInput = row(line: Int, problem: Problem) | syntax(line: Int, kind: csv.ErrorKind)
@@ -60,20 +61,31 @@ fn Columns.site_in(self, row: [Text]) -> Site {
   }
 }
 
-// Visits the site in each row, and stops at the first row that's invalid.
-pub fn read<E>(take input: io.Reader, max_row_bytes: Size, visit: fn(Site) fails E) {
+// Visits the site in each row, and stops at the first row that's invalid. A row is one line unless
+// `multiline` is set, since two stray quotes would make one valid cell of the rows between them.
+pub fn read<E>(
+  take input: io.Reader,
+  max_row_bytes: Size,
+  multiline: Bool,
+  visit: fn(Site) fails E,
+) {
   // Unknown columns may share a name. `Columns.of` refuses a known one that's repeated.
   header_rules = csv.HeaderRules { duplicate_names: :first }
   max_cells = max_row_bytes / 8  // Even an empty cell takes dozens of bytes of memory.
   var rows = csv.named_line_reader_with(csv.Options { header_rules, max_row_bytes, max_cells })
   var lines = streams.LineReader.new_fail_fast(max_row_bytes), columns: Columns? = none
   while next_line(edit lines, edit input) {
-    result = rows.add_line(lines.line_with_ending())  // Inside quotes, the ending is the cell's.
+    line = lines.line_with_ending()  // Inside quotes, the ending is the cell's.
+    result = rows.add_line(line)
     if result is :invalid(:row_too_long | :too_many_cells) {
       fail BadInput.row(rows.error_line(), :too_long)
     }
 
     if result is :invalid(kind) { fail BadInput.syntax(rows.error_line(), kind) }
+    if not multiline and rows.is_mid_row() and line.ends_with("\n") {
+      fail BadInput.row(rows.line, :runs_on)
+    }
+
     if columns is none and not rows.names.is_empty() {
       columns = Columns.of(rows.names) else fail BadInput.row(rows.line, :no_header)
     }

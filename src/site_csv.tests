@@ -2,10 +2,10 @@ import system { FakeDisk }
 
 with Fs, Disk, FileInfo, FileControl = FakeDisk.new()
 
-fn parse(text: [u8], max_row_bytes: Size = system.no_limit) -> List<Site> {
+fn parse(text: [u8], max_row_bytes: Size = system.no_limit, multiline: Bool = false) -> List<Site> {
   Fs.files["in.csv"] = text
   var sites = List<Site>()
-  read(io.reader("in.csv"), max_row_bytes, site => sites.push(site))
+  read(io.reader("in.csv"), max_row_bytes, multiline, site => sites.push(site))
   sites
 }
 
@@ -23,7 +23,7 @@ test "two unknown columns may have the same name" {
 
 test "a written row reads back" (x: Coordinate, y: Coordinate, value: Value) {
   site = Site { id: "a,\"b\"", x, y, value, kind: "two\nlines é" }
-  expect parse(header + row_of(site)) == [site]
+  expect parse(header + row_of(site), multiline: true) == [site]
 }
 
 // Everything that means something to a reader of lines or of CSV.
@@ -53,7 +53,17 @@ test "so does any id and kind, less the spaces around them" (cells: List<(List<P
     }
   }
 
-  expect parse(input) == expected
+  expect_sites(input, expected)
+}
+
+// The input needs `multiline` just if its header or one of its rows takes several lines.
+fn expect_sites(input: Str, expected: [Site]) {
+  expect parse(input, multiline: true) == expected
+  if input.lines().size == 1 + expected.size {
+    expect parse(input) == expected
+  } else {
+    expect parse(input) fails BadInput.row(_, :runs_on)
+  }
 }
 
 type Place = Int where 0 <= it <= 5
@@ -70,7 +80,7 @@ test "no unknown column changes the site that's read" (unknown: List<UnknownColu
   var writer = csv.Writer.for_programs(',')
   writer.write_row(names)
   writer.write_row(row)
-  expect parse(writer.take_text()) == [Site { id: "a", x: 1, y: 2, value: 3, kind: "home" }]
+  expect_sites(writer.take_text(), [Site { id: "a", x: 1, y: 2, value: 3, kind: "home" }])
 }
 
 // What a person might type in a cell, and what it says if its quotes are in order.
@@ -133,18 +143,22 @@ test "a bad row is reported with its line" {
   )
   expect parse(start + "b,1,2") fails BadInput.syntax(3, :wrong_cell_count)
   expect parse(start + "b,1,2,1,000") fails BadInput.syntax(3, :wrong_cell_count)
-  expect parse(start + "\"b,1,2,3\nc,1,2,3") fails BadInput.syntax(3, :unclosed_quote)
+  unclosed = start + "\"b,1,2,3\nc,1,2,3"
+  expect parse(unclosed) fails BadInput.row(3, :runs_on)
+  expect parse(unclosed, multiline: true) fails BadInput.syntax(3, :unclosed_quote)
+  expect parse(start + "b,1,2,\"3") fails BadInput.syntax(3, :unclosed_quote)
 }
 
 test "a row may be as long as the limit, on one line or several" {
-  row = "a,1,2,3,\"" + each("a long kind", "a\nlong\nkind").repeat(4) + "\"\n"
-  expect parse(header + row, row.size).size == 1
-  expect parse(header + row, row.size - 1) fails BadInput.row(2, :too_long)
+  (kind, multiline) = each(("a long kind", false), ("a long kind", true), ("a\nlong\nkind", true))
+  row = "a,1,2,3,\"" + kind.repeat(4) + "\"\n"
+  expect parse(header + row, row.size, multiline).size == 1
+  expect parse(header + row, row.size - 1, multiline) fails BadInput.row(2, :too_long)
 }
 
 test "damaged input is read or refused, and never panics" (position: u8, new_byte: u8?) {
   var input = copy "id,x,y,value,kind\n\"a\",1,-2,3,home\nb,4,5,6,\n".bytes
   index = Int(position) % input.size
   if new_byte is some(byte) { input[index] = byte } else { input.truncate(index) }
-  _ = parse(input) catch BadInput(_) { return }
+  _ = parse(input, multiline: each(false, true)) catch BadInput(_) { return }
 }

@@ -71,7 +71,7 @@ for name, line, text in [
 ]:
     with open(name, "w") as file:
         file.write(text)
-    check([f"load {name}"], [64, 4 * MEGABYTE], refused_line=line)
+    check([f"load {name}", f"load --multiline {name}"], [64, 4 * MEGABYTE], refused_line=line)
 
 # Cells take far more memory than their text. The least memory has room for 16,384 columns.
 for columns, refused_line in [(16_384, None), (16_385, 1)]:
