@@ -33,6 +33,8 @@ fn failed(exit_code: Int, message: Str) -> CommandResult {
   CommandResult { exit_code, stderr: "crowded: {message}\n" }
 }
 
+fn no_such_kind(kind: Str) -> CommandResult { failed(1, "no site has the kind \"{kind}\"") }
+
 test "loading a file again changes nothing" with scenarios {
   with_town(() => {
     expect run_command("db load town.csv") == printed("added 0, replaced 5\n")
@@ -199,6 +201,13 @@ test "a site that's filtered out is neither counted nor listed" with scenarios {
         """)
     expect run_command("db worst --width 10 --height 10 --kind castle")
       == printed("no placement covers any value\n")
+  })
+}
+
+test "a misspelt kind is refused, even beside one that matches" with scenarios {
+  command = each("list", "worst --width 10 --height 10")
+  with_town(() => {
+    expect run_command("db {command} --kind shop --kind hmoe") == no_such_kind("hmoe")
   })
 }
 
