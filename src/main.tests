@@ -3,6 +3,7 @@ import server/scenarios {
   CommandResult, check_all_or_nothing, check_concurrent, read_file_bytes, run_command, write_file,
 }
 
+import shlex
 import ./geometry { Point }
 import ./model { SmallPoint, SmallShape }
 
@@ -208,6 +209,59 @@ test "a misspelt kind is refused, even beside one that matches" with scenarios {
   command = each("list", "worst --width 10 --height 10")
   with_town(() => {
     expect run_command("db {command} --kind shop --kind hmoe") == no_such_kind("hmoe")
+  })
+}
+
+// Few enough that a store often has one, and alike enough to be mistaken for each other.
+table Kind | label: Str    | cell: Str {
+  shop     | "shop"        | "shop"
+  capital  | "Shop"        | "Shop"
+  longer   | "shops"       | "shops"
+  blank    | ""            | ""
+  quoted   | `barn, "old"` | `"barn, ""old"""`
+}
+
+// Each of the sites below is at 0,0 and is worth 0 or 1. These filters pass the values given.
+table OtherFilter | arguments: Str     | least: Int | most: Int {
+  unfiltered      | ""                 | 0          | 1
+  valuable        | "--min-value 1"    | 1          | 1
+  worthless       | "--max-value 0"    | 0          | 0
+  elsewhere       | "--within 5,5,6,6" | 1          | 0
+}
+
+type ZeroOrOne = Int where 0 <= it <= 1
+type FewKinds = List<Kind> where it.size <= 3
+
+test "there's an answer just if the store has every kind that's named" (
+  stored: List<(Kind, ZeroOrOne)>,
+  named: FewKinds,
+  other: OtherFilter,
+) with scenarios {
+  var input = copy site_csv.header, passing = List<Text>(), total = 0
+  for index, (kind, value) in stored {
+    row = "{index.zero_pad(5)},0,0,{value},{kind.cell}\n"
+    input.add(row)
+    if (named.is_empty() or named.has(kind)) and other.least <= value <= other.most {
+      passing.push(row)
+      total += value
+    }
+  }
+
+  list = site_csv.header + passing.join("")
+  report = if total == 0 {
+    "no placement covers any value\n"
+  } else {
+    "placement 1: total {total}, sites {passing.size}, x 0 to 0, y 0 to 0\n{list}"
+  }
+
+  unknown = named.first_where(kind => not stored.any(((had, _)) => had == kind))
+  kinds = shlex.join(named.flat_map(kind => ["--kind", kind.label]))
+  scenarios.run(main, autostart: false, () => {
+    expect run_command("db load -", input: input).exit_code == 0
+    for (command, answer) in [("list", list), ("worst --width 0 --height 0", report)] {
+      expect run_command("db {command} {kinds} {other.arguments}")
+        == if unknown is some(kind) { no_such_kind(kind.label) } else { printed(answer) }
+    }
   })
 }
 
