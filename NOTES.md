@@ -10,8 +10,6 @@ SPEC.md is a short brief. These choices were made without the owner.
 - **May a further placement overlap an earlier one?** Yes, but it only counts the sites that are
   left over.
 - **Can a value be negative?** No. The grid's bounds rely on that, so such a row is refused.
-- **Is it a mistake to ask for a `--kind` that no site has?** No, it just matches nothing. So a
-  misspelled kind lowers the total without a warning.
 - **How long may a row be?** A sixteenth of `--memory`, so 4M by default, and always at least
   128K. With no limit, one quote that's never closed could use all the machine's memory.
 
@@ -27,6 +25,7 @@ SPEC.md is a short brief. These choices were made without the owner.
 7. A damaged store is reported, and never gives me an answer.
 8. When a load without `--multiline` succeeds, every line after the header that isn't blank has
    given one site.
+9. I never get a list or a placement for a command that names a kind which the store doesn't have.
 
 ## Other rules
 - Of equally bad placements, the lowest wins, and then the leftmost. So it has a site on its top
@@ -48,6 +47,9 @@ SPEC.md is a short brief. These choices were made without the owner.
   they're stored, with nothing escaped for a spreadsheet.
 - A site has to pass every filter, and their limits are inclusive. `--within` chooses sites, and the
   rectangle may stick out of that area.
+- A kind is known if any stored site has it, even one that's worth 0 or is filtered out. An empty
+  store knows none. Of several unknown kinds, the message names the first on the command line. A
+  damaged store is reported as damaged, whichever kinds are named.
 - An option that's given twice is refused, except for `--kind`.
 - Changes wait their turn. A search doesn't wait, and sees the store as it was when it began. If
   another program overwrites the store's file meanwhile, the search reports it as damaged.

@@ -45,13 +45,14 @@ The last command prints:
   them. So compare the count that it prints with the number of sites that you expect. You also need
   it to load what `list` prints, if an id or a kind has a line break.
 - `list` and `worst` take the filters `--kind KIND` (which can be repeated), `--min-value N`,
-  `--max-value N` and `--within LEFT,BOTTOM,RIGHT,TOP`.
+  `--max-value N` and `--within LEFT,BOTTOM,RIGHT,TOP`. They refuse a kind that no site in the store
+  has, whatever the other filters say. `--kind ''` asks for the sites that have no kind.
 - `--memory SIZE` (64M by default) is roughly how much to work in, on top of a few megabytes. The
   rest spills into the store's folder, or into `--scratch FOLDER`. A row of the CSV has to fit in a
   sixteenth of it, or in 128K.
-- It exits with 1 if the data is refused or there's no store, 2 for a wrong option or a file that
-  can't be read or written, and 3 for a damaged file. 101 means a panic, or that a change was made
-  and its message couldn't be printed.
+- It exits with 1 if the data or a kind is refused or there's no store, 2 for a wrong option or a
+  file that can't be read or written, and 3 for a damaged file. 101 means a panic, or that a change
+  was made and its message couldn't be printed.
 
 ## How it works
 
@@ -94,6 +95,9 @@ The proofs start at the sites that `Query.run` takes from the store's file, and 
 placements. That it takes every stored site is only tested. They don't show that a search finishes,
 or that it never fails or panics.
 
+**Also proved:** no command applies a filter until its kinds have passed the check that the store
+has them. That check itself is only tested.
+
 **Checked on every search,** which panics before it prints any of the report if a check fails:
 - The sites within each placement are added up afresh from the store, and have to give its total.
 - Unless `--summary` leaves them out, the rows are read back after they're sorted and spilled. Each
@@ -107,6 +111,7 @@ or that it never fails or panics.
   300,000 sites, and on 80,000 that are spread both ways: in towns, with a far outlier, and evenly.
 - That each line after the header that isn't blank gives one site, if a load without `--multiline`
   succeeds.
+- That a kind is refused just if no stored site has it.
 - That each command stays within `--memory` plus 4 MB, measured from 64K to 64M on 400,000 sites.
   That's also measured on the longest rows that a load accepts, and on broken input whose rows run
   together. That test needs GNU time.

@@ -17,6 +17,11 @@ import ./store
 // Only a real read bears on `reads_back`, which is the condition of the claims about a search.
 claim never uses spool.note_read except [spool.Reader.next]
 
+// No command applies a filter until its kinds have been looked for in the store, and found.
+claim before Filter.admits(applied, _) {
+  any store.refuse_unknown_kinds(_, kinds) returned _ { kinds == applied.kinds }
+}
+
 // Keeps insured sites in the folder STORE, and finds where a rectangle would cover the most value.
 data Options {
   store: cli.File,
@@ -82,6 +87,7 @@ fn load(folder: Path, scratch: Scratch, input_path: Path?, options: Load) {
 
 fn list(folder: Path, filter: Filter) {
   sites = store.open(folder)
+  store.refuse_unknown_kinds(sites, filter.kinds)
   sites.verify()  // Part of a list could be mistaken for all of it.
   io.with_stdout(print => {
     print(site_csv.header)
@@ -90,12 +96,14 @@ fn list(folder: Path, filter: Filter) {
 }
 
 fn worst(folder: Path, scratch: Scratch, options: Worst, filter: Filter) {
+  sites = store.open(folder)
+  store.refuse_unknown_kinds(sites, filter.kinds)
   answer = Query {
     filter,
     shape: Shape { width: options.width, height: options.height },
     placements: options.placements,
     lists_sites: not options.summary,
-  }.run(store.open(folder), scratch)
+  }.run(sites, scratch)
 
   if options.explain {
     for index, found in answer.findings {

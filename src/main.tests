@@ -200,8 +200,9 @@ test "a site that's filtered out is neither counted nor listed" with scenarios {
         mill,20,10,100,shop
 
         """)
-    expect run_command("db worst --width 10 --height 10 --kind castle")
+    expect run_command("db worst --width 10 --height 10 --kind farm --max-value 200")
       == printed("no placement covers any value\n")
+    expect run_command("db worst --width 10 --height 10 --kind castle") == no_such_kind("castle")
   })
 }
 
@@ -261,6 +262,24 @@ test "there's an answer just if the store has every kind that's named" (
     for (command, answer) in [("list", list), ("worst --width 0 --height 0", report)] {
       expect run_command("db {command} {kinds} {other.arguments}")
         == if unknown is some(kind) { no_such_kind(kind.label) } else { printed(answer) }
+    }
+  })
+}
+
+test "a kind is looked for to the end of the store, and damage there comes first" with scenarios {
+  rows = List.filled_by(100, index => "{index},0,0,1,{"k".repeat(2000)}\n")  // Several blocks.
+  input = site_csv.header + "!,0,0,1,first\n" + rows.join("") + "z,0,0,1,last\n"
+  command = each("list", "worst --width 1 --height 1")
+  scenarios.run(main, autostart: false, () => {
+    expect run_command("db load -", input: input).exit_code == 0
+    expect run_command("db {command} --kind last --kind first").stdout
+      .ends_with(site_csv.header + "!,0,0,1,first\nz,0,0,1,last\n")
+
+    var saved = read_file_bytes("db/sites") else panic("it was loaded")
+    saved[saved.size - 20] ^= 1
+    write_file("db/sites", saved)
+    for kind in ["first", "last", "castle"] {
+      expect run_command("db {command} --kind {kind}") == failed(3, "\"db/sites\" is damaged")
     }
   })
 }

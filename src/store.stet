@@ -1,11 +1,12 @@
 // A store is a folder with one file of sites. Changes take turns, and each rewrites that file.
 // Readers take no lock.
 import io
+import system
 import ./site { Site }
 import ./site_file { SiteFile }
 import ./spool { Spool }
 
-pub type Refusal = no_store | repeated_id(Text) | unknown_id(Text)
+pub type Refusal = no_store | repeated_id(Text) | unknown_id(Text) | unknown_kind(Text)
 
 pub Refusal is Shown {
   fn text(self) -> LogLine {
@@ -13,6 +14,8 @@ pub Refusal is Shown {
       :no_store => "there's no store in that folder, so load some sites first"
       :repeated_id(id) => "the id {id} is in the input more than once"
       :unknown_id(id) => "no site has the id {id}"
+      // The quotes show an empty kind or a stray space, and any that it contains stay as typed.
+      :unknown_kind(kind) => system.unquoted_line("no site has the kind \"{kind}\"")
     }
   }
 }
@@ -21,6 +24,20 @@ fn sites_path(folder: Path) -> Path { "{folder}/sites" }
 
 pub fn open(folder: Path) -> SiteFile {
   site_file.open(sites_path(folder)) else fail Refusal.no_store
+}
+
+data AllSeen {}
+
+// Refuses the first of these kinds that no stored site has. It stops reading once it has seen them
+// all, so it may not notice damage. But it only refuses a kind after reading the whole file.
+pub fn refuse_unknown_kinds(sites: SiteFile, kinds: [Text]) {
+  var unseen = copy kinds
+  sites.each(current => {
+    unseen.retain(kind => kind != current.kind)
+    if unseen.is_empty() { fail AllSeen {} }
+  }) catch AllSeen(_) {}
+
+  if unseen.first() is some(kind) { fail Refusal.unknown_kind(kind) }
 }
 
 pub data Loaded { added: Int, replaced: Int }
