@@ -34,6 +34,11 @@ fn failed(exit_code: Int, message: Str) -> CommandResult {
   CommandResult { exit_code, stderr: "crowded: {message}\n" }
 }
 
+fn runs_on(line: Int) -> CommandResult {
+  advice = "check for ditto marks, or use --multiline"
+  failed(1, "line {line}: a quote isn't closed on its line: {advice}")
+}
+
 fn no_such_kind(kind: Str) -> CommandResult { failed(1, "no site has the kind \"{kind}\"") }
 
 test "loading a file again changes nothing" with scenarios {
@@ -96,10 +101,7 @@ test "ditto marks refuse the load, and don't lose the sites between them" with s
     """
 
   with_town(() => {
-    expect run_command("db load -", input: input) == failed(
-      1,
-      "line 3: a quote isn't closed on its line: check for ditto marks, or use --multiline",
-    )
+    expect run_command("db load -", input: input) == runs_on(3)
     expect run_command("db list") == printed(town)
   })
 }
@@ -281,6 +283,29 @@ test "a kind is looked for to the end of the store, and damage there comes first
     for kind in ["first", "last", "castle"] {
       expect run_command("db {command} --kind {kind}") == failed(3, "\"db/sites\" is damaged")
     }
+  })
+}
+
+test "refused loads add no kinds, and addresses on several lines load if asked" with scenarios {
+  sites = site_csv.header + "a,0,0,100,shop\nb,1,1,200,home\n"
+  addresses =
+    "id,x,y,value,address\r\n" + "m,2,2,400,\"1 High St\r\nLeeds\"\r\nn,3,3,800,\"2, Low St\"\r\n"
+  worst = "db worst --width 10 --height 10"
+  scenarios.run(main, autostart: false, () => {
+    expect run_command("db load -", input: sites + "c,50,50,0,\"barn, \"\"old\"\"\"\n")
+      == printed("added 3, replaced 0\n")
+    expect run_command("db load -", input: addresses) == runs_on(2)
+    expect run_command("{worst} --kind ''") == no_such_kind("")
+    expect run_command("{worst} --kind shop --kind hmoe") == no_such_kind("hmoe")
+    expect run_command("db list --kind home --kind Shop") == no_such_kind("Shop")
+    expect run_command("{worst} --kind home --kind 'barn, \"old\"' --min-value 201")
+      == printed("no placement covers any value\n")
+
+    expect run_command("db load --multiline -", input: addresses)
+      == printed("added 2, replaced 0\n")
+    heading = "placement 1: total 1500, sites 4, x -7 to 3, y -7 to 3\n"
+    expect run_command("{worst} --kind '' --kind shop --kind home")
+      == printed(heading + sites + "m,2,2,400,\nn,3,3,800,\n")
   })
 }
 
