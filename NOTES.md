@@ -1,17 +1,7 @@
 # Notes
 
 ## Open questions
-SPEC.md is a short brief. These choices were made without the owner.
-
-- **Is a site on the rectangle's edge inside it?** Yes, on all four edges. That's the cautious
-  reading for an insurer.
-- **What are coordinates?** Whole numbers on a flat map, such as metres on a national grid.
-  Latitudes and longitudes have to be projected first.
-- **May a further placement overlap an earlier one?** Yes, but it only counts the sites that are
-  left over.
-- **Can a value be negative?** No. The grid's bounds rely on that, so such a row is refused.
-- **How long may a row be?** A sixteenth of `--memory`, so 4M by default, and always at least
-  128K. With no limit, one quote that's never closed could use all the machine's memory.
+None. The owner has settled each one that was asked, and the answers are among the rules below.
 
 ## Rules that must always hold
 1. No upright rectangle of my size covers more value than the first placement, wherever the strips'
@@ -28,6 +18,13 @@ SPEC.md is a short brief. These choices were made without the owner.
 9. I never get a list or a placement for a command that names a kind which the store doesn't have.
 
 ## Other rules
+- A site on the rectangle's edge is inside it, on all four edges.
+- Coordinates are whole numbers on a flat map, such as metres on a national grid. Latitudes and
+  longitudes have to be projected first.
+- A further placement may overlap an earlier one, but only counts the sites that are left over.
+- No value is negative, and a row with one is refused. The grid's bounds rely on that.
+- A row may be as long as a sixteenth of `--memory` (so 4M by default), or 128K if that's more.
+- Sites are printed just as they're stored, with no id or kind escaped for a spreadsheet.
 - Of equally bad placements, the lowest wins, and then the leftmost. So it has a site on its top
   edge and one on its right edge. A region that could only tie is kept, to keep that so.
 - There are fewer placements than were asked for if no value is left over. With none at all, `worst`
@@ -43,8 +40,7 @@ SPEC.md is a short brief. These choices were made without the owner.
   load, in any column or in the header. The message gives that line and mentions `--multiline`.
 - One bad row, or an id that's in the input twice, refuses the whole load. One unknown id refuses
   the whole removal.
-- Ids and kinds are compared exactly, and ids are sorted by their bytes. Sites are printed just as
-  they're stored, with nothing escaped for a spreadsheet.
+- Ids and kinds are compared exactly, and ids are sorted by their bytes.
 - A site has to pass every filter, and their limits are inclusive. `--within` chooses sites, and the
   rectangle may stick out of that area.
 - A kind is known if any stored site has it, even one that's worth 0 or is filtered out. An empty
