@@ -114,7 +114,8 @@ has them. That check itself is only tested.
 - That a kind is refused just if no stored site has it.
 - That each command stays within `--memory` plus 4 MB, measured from 64K to 64M on 400,000 sites.
   That's also measured on the longest rows that a load accepts, and on broken input whose rows run
-  together. That test needs GNU time.
+  together. That test needs GNU time, and the build that `stet test --thorough --scripts` makes.
+  Without `--thorough` it measures a development build, which is about 2 MB larger and can fail it.
 - That the grid dismisses anything.
 - That a change is all or nothing under kills, power cuts, a failing disk and other commands running
   at once.
