@@ -46,7 +46,8 @@ None. The owner has settled each one that was asked, and the answers are among t
 - A kind is known if any stored site has it, even one that's worth 0 or is filtered out. An empty
   store knows none. Of several unknown kinds, the message names the first on the command line. A
   damaged store is reported as damaged, whichever kinds are named.
-- An option that's given twice is refused, except for `--kind`.
+- An option that takes a value is refused if it's given twice, except for `--kind`. Repeating a flag,
+  such as `--multiline`, changes nothing.
 - Changes wait their turn. A search doesn't wait, and sees the store as it was when it began. If
   another program overwrites the store's file meanwhile, the search reports it as damaged.
 - `--memory` is at least 64K, where K, M and G are powers of 1,024. Rows are held whole, so those

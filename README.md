@@ -42,8 +42,8 @@ The last command prints:
 - A row of the CSV is one line, so `load` refuses a quoted cell that runs on past the end of its
   line. If your cells really take several lines, use `load --multiline FILE`. **Ditto marks can lose
   rows under that option,** without a warning: two `"` marks make one cell of everything between
-  them. So compare the count that it prints with the number of sites that you expect. You also need
-  it to load what `list` prints, if an id or a kind has a line break.
+  them. So compare the count that it prints with the number of sites that you expect. If an id or a
+  kind has a line break, what `list` prints needs `--multiline` to load again.
 - `list` and `worst` take the filters `--kind KIND` (which can be repeated), `--min-value N`,
   `--max-value N` and `--within LEFT,BOTTOM,RIGHT,TOP`. They refuse a kind that no site in the store
   has, whatever the other filters say. `--kind ''` asks for the sites that have no kind.
@@ -95,8 +95,8 @@ The proofs start at the sites that `Query.run` takes from the store's file, and 
 placements. That it takes every stored site is only tested. They don't show that a search finishes,
 or that it never fails or panics.
 
-**Also proved:** no command applies a filter until its kinds have passed the check that the store
-has them. That check itself is only tested.
+**Also proved:** no command applies a filter until its kinds have passed the check for unknown
+kinds. That the check finds just those that the store lacks is only tested.
 
 **Checked on every search,** which panics before it prints any of the report if a check fails:
 - The sites within each placement are added up afresh from the store, and have to give its total.
