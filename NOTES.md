@@ -16,6 +16,12 @@ None. The owner has settled each one that was asked, and the answers are among t
 8. When a load without `--multiline` succeeds, every line after the header that isn't blank has
    given one site.
 9. I never get a list or a placement for a command that names a kind which the store doesn't have.
+   For `quote`, it's enough that the offer has it.
+10. A quoted row's total is just what its placement covers in the book, which is the store as it
+    would be with the whole offer loaded. No placement that covers that site covers more, whatever
+    the memory.
+11. `quote` changes the store only by `--accept`, and only if every row is within the limit in the
+    very store that results, whatever else runs at once.
 
 ## Other rules
 - A site on the rectangle's edge is inside it, on all four edges.
@@ -26,13 +32,15 @@ None. The owner has settled each one that was asked, and the answers are among t
 - A row may be as long as a sixteenth of `--memory` (so 4M by default), or 128K if that's more.
 - Sites are printed just as they're stored, with no id or kind escaped for a spreadsheet.
 - Of equally bad placements, the lowest wins, and then the leftmost. So it has a site on its top
-  edge and one on its right edge. A region that could only tie is kept, to keep that so.
+  edge and one on its right edge, in a quote too. A region that could only tie is kept, to keep that
+  so.
 - There are fewer placements than were asked for if no value is left over. With none at all, `worst`
   prints "no placement covers any value" and exits with 0.
-- A site worth 0 is listed under the first placement that covers it, but never causes one.
+- A site worth 0 is listed under the first placement that covers it, but causes none in `worst`.
+  In a quote it gets its row like any other.
 - A width or a height may be 0. Several sites may share a spot.
 - So that sums fit in 64 bits, coordinates are within ±10^18, sizes are at most 2 × 10^18, and a
-  store's values add up to at most 2^63 - 1.
+  store's values add up to at most 2^63 - 1. So do a quote's book's, before any filter.
 - The CSV's columns are found by name, in any order and any case. `kind` is optional, and unknown
   columns are ignored. Spaces of any kind around a cell's text are dropped. If it has quotes,
   a space outside them refuses the row.
@@ -46,10 +54,16 @@ None. The owner has settled each one that was asked, and the answers are among t
 - A kind is known if any stored site has it, even one that's worth 0 or is filtered out. An empty
   store knows none. Of several unknown kinds, the message names the first on the command line. A
   damaged store is reported as damaged, whichever kinds are named.
+- For `quote`, a stored site's kind is known even if the offer replaces that site.
 - An option that takes a value is refused if it's given twice, except for `--kind`. Repeating a flag,
   such as `--multiline`, changes nothing.
 - Changes wait their turn. A search doesn't wait, and sees the store as it was when it began. If
   another program overwrites the store's file meanwhile, the search reports it as damaged.
+- A quote sees the store as it is once the offer has been read. With `--accept` it's a change, and
+  keeps its turn from before it looks at the store until the offer is loaded or turned down. It
+  doesn't keep it while it reads the offer or prints the report.
+- An offer that's over the limit also gets a line on standard error that says so.
+- An accepted offer is loaded before its report is printed, and stays loaded if that fails.
 - `--memory` is at least 64K, where K, M and G are powers of 1,024. Rows are held whole, so those
   that were loaded with more memory can exceed it. The placements found are all held too.
 - A row may have one cell for each 8 bytes of the longest row that's allowed, so at least 16,384.
