@@ -76,12 +76,16 @@ MemoryOption is Shown, FromText {
   }
 }
 
+fn read_batch(take input: io.Reader, scratch: Scratch, options: Load) -> store.Batch {
+  var incoming = Sorter<Site>(scratch)
+  site_csv.read(input, scratch.budget.row_bytes(), options.multiline, next => incoming.push(next))
+  store.Batch(incoming)
+}
+
 fn load(folder: Path, scratch: Scratch, input_path: Path?, options: Load) {
   input = io.reader_or_stdin(input_path)
   io.make_folders(folder)
-  var incoming = Sorter<Site>(scratch)
-  site_csv.read(input, scratch.budget.row_bytes(), options.multiline, next => incoming.push(next))
-  loaded = store.load(folder, incoming.finish())
+  loaded = store.load(folder, read_batch(input, scratch, options))
   Console.print("added {loaded.added}, replaced {loaded.replaced}")
 }
 

@@ -4,6 +4,7 @@ import io
 import system
 import ./site { Site }
 import ./site_file { SiteFile }
+import ./sorter { Sorter }
 import ./spool { Spool }
 
 pub type Refusal = no_store | repeated_id(Text) | unknown_id(Text) | unknown_kind(Text)
@@ -40,43 +41,51 @@ pub fn refuse_unknown_kinds(sites: SiteFile, kinds: [Text]) {
   if unseen.first() is some(kind) { fail Refusal.unknown_kind(kind) }
 }
 
-pub data Loaded { added: Int, replaced: Int }
-
-// Merges in sites that are sorted by id. Each takes the place of any stored site with its id. The
-// folder has to exist, but needn't have a store yet.
-pub fn load(folder: Path, incoming: Spool<Site>) -> Loaded {
-  refuse_repeats(incoming)
-  _lock = io.lock("{folder}/")
-  stored = site_file.open(sites_path(folder))
-
-  var replaced = 0
-  site_file.save(sites_path(folder), keep => {
-    var reader = incoming.reader(), waiting = reader.next()
-    if stored is some(file) {
-      file.each(current => {
-        while waiting is some(next) and next.id < current.id {
-          keep(next)
-          waiting = reader.next()
-        }
-
-        if waiting is some(next) and next.id == current.id { replaced += 1 } else { keep(current) }
-      })
-    }
-
-    if waiting is some(next) { keep(next) }
-    for next in take reader { keep(next) }
-  })
-
-  Loaded { added: incoming.size - replaced, replaced }
-}
+// Sites to be loaded, in the order of their ids.
+pub type Batch { pub readonly sites: Spool<Site> }
 
 // Two rows with one id are likelier a mistake than a correction, and dropping one would lose value.
-fn refuse_repeats(sorted: Spool<Site>) {
+pub fn Batch.new(take incoming: Sorter<Site>) -> Batch {
+  sites = incoming.finish()
   var previous = ""
-  for next in sorted.reader() {
+  for next in sites.reader() {
     if next.id == previous { fail Refusal.repeated_id(previous) }
     previous = next.id
   }
+
+  Batch { sites }
+}
+
+pub data Loaded { added: Int, replaced: Int }
+
+// Visits the sites that the store would have after the load, in the order of their ids. Each of the
+// batch's takes the place of any stored site with its id.
+fn Batch.merge<E>(self, stored: read SiteFile?, keep: fn(Site) fails E) -> Loaded {
+  var reader = @sites.reader(), waiting = reader.next(), replaced = 0
+  if stored is some(file) {
+    file.each(current => {
+      while waiting is some(next) and next.id < current.id {
+        keep(next)
+        waiting = reader.next()
+      }
+
+      if waiting is some(next) and next.id == current.id { replaced += 1 } else { keep(current) }
+    })
+  }
+
+  if waiting is some(next) { keep(next) }
+  for next in take reader { keep(next) }
+  Loaded { added: @sites.size - replaced, replaced }
+}
+
+// The folder has to exist, but needn't have a store yet.
+pub fn load(folder: Path, batch: Batch) -> Loaded {
+  _lock = io.lock("{folder}/")
+  stored = site_file.open(sites_path(folder))
+
+  var loaded = Loaded { added: 0, replaced: 0 }
+  site_file.save(sites_path(folder), keep => { loaded = batch.merge(stored, keep) })
+  loaded
 }
 
 // Removes all of these sites, or none of them if one isn't there. Returns how many that was.
