@@ -66,6 +66,16 @@ pub fn Shape.corners_covering(self, point: Point) -> Area {
   Area { left: point.x, bottom: point.y, right: point.x + @width, top: point.y + @height }
 }
 
+// All that the rectangle can cover while it covers some part of the area.
+pub fn Shape.reach_from(self, area: Area) -> Area {
+  Area {
+    left: area.left - @width,
+    bottom: area.bottom - @height,
+    right: area.right + @width,
+    top: area.top + @height,
+  }
+}
+
 // A position of the rectangle, and the value that it covers there.
 pub data Placement { area: Area, total: Int }
 

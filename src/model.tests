@@ -49,3 +49,17 @@ pub fn placements(points: [Point], shape: Shape, count: Int) -> List<Placement> 
 
   found
 }
+
+// Tries every position that covers the spot, from the bottom up and from left to right.
+pub fn worst_covering(spot: Point, points: [Point], shape: Shape) -> Placement {
+  var worst: Placement? = none
+  for bottom in spot.y - shape.height..=spot.y {
+    for left in spot.x - shape.width..=spot.x {
+      area = Area { left, bottom, right: left + shape.width, top: bottom + shape.height }
+      total = total_inside(points, area)
+      if total > (worst?.total else -1) { worst = Placement { area, total } }
+    }
+  }
+
+  worst else panic("some position covers the spot")
+}
