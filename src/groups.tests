@@ -1,0 +1,90 @@
+import io
+import random
+import system { FakeDisk }
+import ./budget { Budget }
+import ./geometry { max_coordinate }
+import ./model { SmallPoint, SmallShape }
+import ./samples { TinyBudget, spool_of }
+
+with Fs, Disk, FileInfo, FileControl = FakeDisk.new()
+
+fn sites_at(points: [Point]) -> List<Site> {
+  List.filled_by(points.size, index => {
+    Point { x, y, value } = points[index]
+    Site { id: index.zero_pad(5), x, y, value, kind: "" }
+  })
+}
+
+// Offers some sites to a store that keeps all of its own.
+fn find(offered: [Point], stored: [Point], shape: Shape, scratch: Scratch) -> List<Row> {
+  whole = Group {
+    proposed: spool_of(scratch, sites_at(offered)),
+    book: spool_of(scratch, stored + offered),
+    today: spool_of(scratch, stored),
+  }
+
+  rows_for(scratch, shape, whole).list()
+}
+
+fn modeled_rows(offered: [Point], stored: [Point], shape: Shape) -> List<Row> {
+  book = stored + offered
+  sites_at(offered).map(site => {
+    placement = model.worst_covering(site.point(), book, shape)
+    today = model.total_inside(stored, placement.area)
+    Row {
+      site,
+      placement,
+      today,
+      sites: book.count(point => model.is_inside(point, placement.area)),
+    }
+  })
+}
+
+test "the rows are the model's, whatever the budget" (
+  proposed: List<SmallPoint>,
+  sites: List<SmallPoint>,
+  size: SmallShape,
+  tiny: TinyBudget,
+) {
+  (offered, stored) = (proposed.map(site => site.point()), sites.map(site => site.point()))
+  expect find(offered, stored, size.shape(), tiny.scratch())
+    == modeled_rows(offered, stored, size.shape())
+}
+
+fn crowd(edit rng: random.Rng, count: Int) -> List<Point> {
+  List.filled_by(count, _ => Point {
+    x: rng.below(13) - 6,
+    y: rng.below(13) - 6,
+    value: rng.below(3),
+  })
+}
+
+test "the same holds on a crowded map" (seed: u16, size: SmallShape, tiny: TinyBudget) {
+  var rng = random.new(seed)
+  (offered, stored) = (crowd(edit rng, 10), crowd(edit rng, 40))
+  expect find(offered, stored, size.shape(), tiny.scratch())
+    == modeled_rows(offered, stored, size.shape())
+}
+
+test "a failing disk may stop the work, but can't change a row" {
+  var rng = random.new(1)
+  (offered, stored) = (crowd(edit rng, 3), crowd(edit rng, 6))
+  shape = Shape { width: 5, height: 5 }
+  limits = Budget { block_bytes: 64, fan_out: 2, sort_bytes: 96, strip_columns: 3, grid_side: 2 }
+  simulate(() => {
+    scratch = Scratch { folder: ".", budget: limits }
+    rows = find(offered, stored, shape, scratch) catch io.Error(_) { return }
+    expect rows == modeled_rows(offered, stored, shape)
+  })
+}
+
+test "the far corners of the map, and the largest total" {
+  (far, most) = (max_coordinate, Int.max_value())
+  offered = [Point { x: -far, y: far, value: most - 1 }, Point { x: far, y: -far, value: 1 }]
+  scratch = Scratch { folder: ".", budget: Budget.of(1 << 20) }
+  whole = find(offered, [], Shape { width: 2 * far, height: 2 * far }, scratch)
+  expect whole.map(row => row.placement.total) == [most, most]
+  apart =
+    find(offered, [], Shape { width: each(0, 2 * far), height: each(0, 2 * far - 1) }, scratch)
+  expect apart.map(row => row.placement.total) == [most - 1, 1]
+}
