@@ -7,6 +7,7 @@ import ./budget { Budget }
 import ./filter { Filter }
 import ./geometry { Length, Shape }
 import ./query { Query }
+import ./quote { Quote }
 import ./site { Site }
 import ./site_csv
 import ./site_file
@@ -17,9 +18,9 @@ import ./store
 // Only a real read bears on `reads_back`, which is the condition of the claims about a search.
 claim never uses spool.note_read except [spool.Reader.next]
 
-// No command applies a filter until its kinds have been looked for in the store, and found.
+// No command applies a filter until its kinds have been looked for, and found.
 claim before Filter.admits(applied, _) {
-  any store.refuse_unknown_kinds(_, kinds) returned _ { kinds == applied.kinds }
+  any store.refuse_unknown_kinds(_, kinds, _) returned _ { kinds == applied.kinds }
 }
 
 // Keeps insured sites in the folder STORE, and finds where a rectangle would cover the most value.
@@ -36,6 +37,8 @@ type Command =
   | remove(ids: Ids)      // remove the sites with these ids
   | list(Filter)          // print the sites as CSV
   | worst(Worst, Filter)  // find where a rectangle covers the most value
+  // find the worst placement that would cover each site in a CSV file, if it was loaded
+  | quote(file: cli.FileOrDash, Terms, Load, Filter)
 
 data Load {
   multiline: Bool,  // let a quoted cell take several lines, though ditto marks can then lose rows
@@ -52,6 +55,13 @@ data Worst {
 }
 
 Worst is cli.Cli { placements as "-n --placements" }
+
+data Terms {
+  width: Length,   // the rectangle's size along x
+  height: Length,  // and along y
+}
+
+Terms is cli.Cli
 
 type Ids = List<Text> where it.size > 0
 
@@ -121,6 +131,25 @@ fn worst(folder: Path, scratch: Scratch, options: Worst, filter: Filter) {
   io.with_stdout(print => answer.write(print))
 }
 
+fn quote_offer(
+  folder: Path,
+  scratch: Scratch,
+  input_path: Path?,
+  reading: Load,
+  terms: Terms,
+  filter: Filter,
+) {
+  input = io.reader_or_stdin(input_path)
+  store.refuse_missing(folder)  // A long offer would spill there, and fail for the wrong reason.
+  offer = read_batch(input, scratch, reading)
+
+  sites = store.open(folder)
+  store.refuse_unknown_kinds(sites, filter.kinds, offer)
+  shape = Shape { width: terms.width, height: terms.height }
+  report = Quote { filter, shape }.run(sites, offer, scratch)
+  io.with_stdout(print => report.write(print))
+}
+
 fn run(options: Options) {
   folder = options.store.path()
   scratch = Scratch {
@@ -133,6 +162,8 @@ fn run(options: Options) {
     :remove(ids) => Console.print("removed {store.remove(folder, ids)}")
     :list(filter) => list(folder, filter)
     :worst(worst_options, filter) => worst(folder, scratch, worst_options, filter)
+    :quote(file, terms, reading, filter) =>
+      quote_offer(folder, scratch, file.path(), reading, terms, filter)
   }
 }
 

@@ -400,6 +400,100 @@ test "options out of range are refused" with scenarios {
   })
 }
 
+const portfolio = """
+  id,x,y,value,kind
+  a,0,0,100,shop
+  b,10,0,200,home
+  c,20,0,250,home
+  d,100,100,1000,farm
+  e,3,2,0,home
+
+  """
+
+const quote_header = "id,total,today,sites,left,bottom,right,top"
+
+fn with_portfolio(scene: fn()) {
+  scenarios.run(main, autostart: false, () => {
+    expect run_command("db load -", input: portfolio) == printed("added 5, replaced 0\n")
+    scene()
+  })
+}
+
+fn quoted(options: Str, rows: Str) -> CommandResult {
+  run_command("db quote - --width 10 --height 10 {options}", input: site_csv.header + rows)
+}
+
+test "each proposed site gets the worst placement that covers it" with scenarios {
+  with_portfolio(() => {
+    write_file("offer.csv", site_csv.header + "z,500,500,0,home\np,5,5,50,shop\nn,95,95,0,farm\n")
+    expect run_command("db quote offer.csv --width 10 --height 10") == printed("""
+      {quote_header}
+      n,1000,1000,2,90,90,100,100
+      p,350,300,4,0,-5,10,5
+      z,0,0,1,490,490,500,500
+
+      """)
+    expect quoted("", "") == printed("{quote_header}\n")
+    expect run_command("db list") == printed(portfolio)
+  })
+}
+
+test "a kind is known to a quote if the store or the offer has it" with scenarios {
+  with_portfolio(() => {
+    offer = "d,0,0,7,mill\n"  // It replaces the only farm.
+    expect quoted("--kind mill", offer) == printed("{quote_header}\nd,7,0,1,-10,-10,0,0\n")
+    expect quoted("--kind farm", offer) == printed("{quote_header}\n")
+    expect quoted("--kind mill --kind hmoe --kind Shop", offer) == no_such_kind("hmoe")
+  })
+}
+
+test "a quote refuses what a load would, even among sites that are filtered out" with scenarios {
+  input = each(
+    "",
+    "id,x,y\n",
+    "id,x,y,value\nodd,1,1,-5\n",
+    "id,x,y,value\ntwice,1,1,5\nother,2,2,5\ntwice,3,3,5\n",
+    "id,x,y,value\n\"two\nlines\",1,1,5\n",
+    "id,x,y,value\nvault,1,1,9223372036854775000\n",
+  )
+
+  with_portfolio(() => {
+    refusal = run_command("db load -", input: input)
+    expect refusal.exit_code == 1 and refusal.stdout == ""
+    expect run_command("db quote - --width 1 --height 1 --max-value 0", input: input) == refusal
+  })
+}
+
+test "a quote reads what a load would" with scenarios {
+  with_portfolio(() => {
+    expect quoted("--multiline", "\"two\nlines\",50,50,5,\n")
+      == printed("{quote_header}\n\"two\nlines\",5,0,1,40,40,50,50\n")
+
+    // The book's values only just fit, and wouldn't with the site that this replaces.
+    most = Int.max_value() - 550
+    expect quoted("", "d,100,100,{most},\n")
+      == printed("{quote_header}\nd,{most},1000,1,90,90,100,100\n")
+  })
+}
+
+test "a quote needs a sound store, which may be empty" with scenarios {
+  long = site_csv.header + List.filled_by(500, index => "{index},0,0,1,\n").join("")
+  with_portfolio(() => {
+    expect run_command("elsewhere quote - --width 1 --height 1 --memory 64K", input: long)
+      == failed(1, "there's no store in that folder, so load some sites first")
+    expect read_file_bytes("elsewhere/sites") is none
+
+    var saved = read_file_bytes("db/sites") else panic("it was loaded")
+    expect run_command("db remove a b c d e").exit_code == 0
+    expect quoted("", "p,5,5,50,\n") == printed("{quote_header}\np,50,0,1,-5,-5,5,5\n")
+
+    saved[saved.size - 20] ^= 1
+    write_file("db/sites", saved)
+    expect quoted(each("", "--kind mill", "--kind castle"), each("", "p,5,5,50,mill\n"))
+      == failed(3, "\"db/sites\" is damaged")
+  })
+}
+
 table Change | arguments: Str {
   load       | "db load changes.csv"
   reload     | "db load town.csv"

@@ -110,7 +110,11 @@ fn next_line(edit lines: streams.LineReader, edit input: io.Reader) -> Bool {
 pub const header = "id,x,y,value,kind\n"
 
 pub fn row_of(site: Site) -> Text {
+  line_of([site.id, "{site.x}", "{site.y}", "{site.value}", site.kind])
+}
+
+pub fn line_of(cells: [Text]) -> Text {
   var writer = csv.Writer.for_programs(',', line_ending: :lf)
-  writer.write_row([site.id, "{site.x}", "{site.y}", "{site.value}", site.kind])
+  writer.write_row(cells)
   writer.take_text()
 }

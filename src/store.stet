@@ -3,7 +3,7 @@
 import io
 import system
 import ./site { Site }
-import ./site_file { SiteFile }
+import ./site_file { SiteFile, TooMuchValue }
 import ./sorter { Sorter }
 import ./spool { Spool }
 
@@ -23,16 +23,25 @@ pub Refusal is Shown {
 
 fn sites_path(folder: Path) -> Path { "{folder}/sites" }
 
+pub fn refuse_missing(folder: Path) {
+  if not io.exists(sites_path(folder)) { fail Refusal.no_store }
+}
+
 pub fn open(folder: Path) -> SiteFile {
   site_file.open(sites_path(folder)) else fail Refusal.no_store
 }
 
 data AllSeen {}
 
-// Refuses the first of these kinds that no stored site has. It stops reading once it has seen them
-// all, so it may not notice damage. But it only refuses a kind after reading the whole file.
-pub fn refuse_unknown_kinds(sites: SiteFile, kinds: [Text]) {
+// Refuses the first of these kinds that no stored or offered site has. It stops reading once it has
+// seen them all, so it may not notice damage. But it only refuses a kind after reading the whole
+// file.
+pub fn refuse_unknown_kinds(sites: SiteFile, kinds: [Text], offer: read Batch? = none) {
   var unseen = copy kinds
+  if offer is some(batch) {
+    for next in batch.sites.reader() { unseen.retain(kind => kind != next.kind) }
+  }
+
   sites.each(current => {
     unseen.retain(kind => kind != current.kind)
     if unseen.is_empty() { fail AllSeen {} }
@@ -76,6 +85,15 @@ fn Batch.merge<E>(self, stored: read SiteFile?, keep: fn(Site) fails E) -> Loade
   if waiting is some(next) { keep(next) }
   for next in take reader { keep(next) }
   Loaded { added: @sites.size - replaced, replaced }
+}
+
+// Visits the same sites without saving them. Like a save, it fails if their total doesn't fit.
+pub fn Batch.preview<E>(self, stored: SiteFile, visit: fn(Site) fails E) {
+  var total = 0
+  _ = @merge(stored, next => {
+    total = total.checked_add(next.value) else fail TooMuchValue {}
+    visit(next)
+  })
 }
 
 // The folder has to exist, but needn't have a store yet.
