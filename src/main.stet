@@ -5,7 +5,7 @@ import settings
 import ./blocks
 import ./budget { Budget }
 import ./filter { Filter }
-import ./geometry { Length, Shape }
+import ./geometry { Length, Shape, Value }
 import ./query { Query }
 import ./quote { Quote }
 import ./site { Site }
@@ -59,9 +59,16 @@ Worst is cli.Cli { placements as "-n --placements" }
 data Terms {
   width: Length,   // the rectangle's size along x
   height: Length,  // and along y
+  limit: Value?,   // exit with 4 if any total is more than this
 }
 
 Terms is cli.Cli
+
+data OverLimit {}
+
+OverLimit is Shown {
+  fn text(self) -> LogLine { "the offer is over the limit" }
+}
 
 type Ids = List<Text> where it.size > 0
 
@@ -147,7 +154,8 @@ fn quote_offer(
   store.refuse_unknown_kinds(sites, filter.kinds, offer)
   shape = Shape { width: terms.width, height: terms.height }
   report = Quote { filter, shape }.run(sites, offer, scratch)
-  io.with_stdout(print => report.write(print))
+  io.with_stdout(print => report.write(terms.limit, print))
+  if terms.limit is some(limit) and not report.is_within(limit) { fail OverLimit {} }
 }
 
 fn run(options: Options) {
@@ -174,6 +182,7 @@ fn main() -> u8 {
       site_csv.BadInput(_) | store.Refusal(_) | site_file.TooMuchValue(_) => 1
       io.Error(_) => 2
       blocks.Damaged(_) => 3
+      OverLimit(_) => 4
     }
 
     return io.report(exit_code, "crowded: {failure}")

@@ -4,7 +4,7 @@ import server/scenarios {
 }
 
 import shlex
-import ./geometry { Point }
+import ./geometry { Placement, Point }
 import ./model { SmallPoint, SmallShape }
 
 const town = """
@@ -491,6 +491,93 @@ test "a quote needs a sound store, which may be empty" with scenarios {
     write_file("db/sites", saved)
     expect quoted(each("", "--kind mill", "--kind castle"), each("", "p,5,5,50,mill\n"))
       == failed(3, "\"db/sites\" is damaged")
+  })
+}
+
+fn over_limit(report: Str) -> CommandResult {
+  CommandResult { ..failed(4, "the offer is over the limit"), stdout: report }
+}
+
+test "a total may equal the limit, and areas that no row covers don't matter" with scenarios {
+  start = "{quote_header},room\np,350,300,4,0,-5,10,5"
+  with_portfolio(() => {
+    expect quoted("--limit 350", "p,5,5,50,\n") == printed("{start},0\n")
+    expect quoted("--limit 349", "p,5,5,50,\n") == over_limit("{start},-1\n")
+    expect quoted("--limit 9223372036854775807", "p,5,5,50,\n")
+      == printed("{start},9223372036854775457\n")
+    expect quoted("--limit 0", "") == printed("{quote_header},room\n")
+    for limit in ["-1", "9223372036854775808", "1.5", "1 --limit 2"] {
+      result = quoted("--limit {limit}", "p,5,5,50,\n")
+      expect result.exit_code == 2 and result.stdout == ""
+    }
+  })
+}
+
+test "a proposed site that's filtered out still replaces the stored one" with scenarios {
+  offer = "m,12,3,70,mill\nc,20,0,250,farm\ns,11,1,900,shop\n"
+  with_portfolio(() => {
+    expect quoted("--kind home --kind mill --limit 269", offer)
+      == over_limit("{quote_header},room\nm,270,200,3,2,-7,12,3,-1\n")
+  })
+}
+
+test "a refusal comes before the limit" with scenarios {
+  with_portfolio(() => {
+    expect quoted("--limit 0", "twice,1,1,5,\nother,2,2,5,\ntwice,3,3,5,\n")
+      == failed(1, "the id twice is in the input more than once")
+    expect quoted("--limit 0 --kind shop --kind hmoe", "p,5,5,50,shop\n") == no_such_kind("hmoe")
+  })
+}
+
+fn by_id(sites: [(SmallId, SmallPoint)]) -> Map<Int, Point> {
+  Map.of(sites, ((id, site)) => (Int(id), site.point()))
+}
+
+fn csv_of(sites: Map<Int, Point>) -> Text {
+  site_csv.header + sites.map((id, point) => numbered_row(id, point)).sorted().join("")
+}
+
+// What `quote --min-value LEAST --limit LIMIT` gives.
+fn modeled_quote(
+  stored: Map<Int, Point>,
+  offer: Map<Int, Point>,
+  shape: Shape,
+  least: Int,
+  limit: Int,
+) -> CommandResult {
+  unreplaced = stored.filter_map((id, point) => if offer.has(id) { none } else { point })
+  book = (unreplaced + offer.values()).filter(point => point.value >= least)
+  today = stored.values().filter(point => point.value >= least)
+
+  var report = "{quote_header},room\n", is_over = false
+  for id in offer.keys().sorted() {
+    if offer[id].value < least { continue }
+    Placement { area, total } = model.worst_covering(offer[id], book, shape)
+    sites = book.count(point => model.is_inside(point, area))
+    report.add("{id.zero_pad(5)},{total},{model.total_inside(today, area)},{sites},")
+    report.add("{area.left},{area.bottom},{area.right},{area.top},{limit - total}\n")
+    if total > limit { is_over = true }
+  }
+
+  if is_over { over_limit(report) } else { printed(report) }
+}
+
+type SmallLimit = Int where 0 <= it <= 12
+
+test "the quote is the model's" (
+  stored: List<(SmallId, SmallPoint)>,
+  offered: List<(SmallId, SmallPoint)>,
+  size: SmallShape,
+  least: ZeroOrOne,
+  limit: SmallLimit,
+) with scenarios {
+  (before, offer) = (by_id(stored), by_id(offered))
+  expected = modeled_quote(before, offer, size.shape(), least, limit)
+  options = "--width {size.width} --height {size.height} --min-value {least} --limit {limit}"
+  scenarios.run(main, autostart: false, () => {
+    expect run_command("db load -", input: csv_of(before)).exit_code == 0
+    expect run_command("db quote - {options}", input: csv_of(offer)) == expected
+    expect run_command("db list") == printed(csv_of(before))
   })
 }
 

@@ -1,6 +1,6 @@
 // Reports the worst placement that would cover each site of an offer, if all of it was loaded.
 import ./filter { Filter }
-import ./geometry { Area, Point, Shape }
+import ./geometry { Area, Point, Shape, Value }
 import ./groups { Group, Row }
 import ./site { Site }
 import ./site_csv
@@ -10,7 +10,10 @@ import ./store { Batch }
 
 pub data Quote { filter: Filter, shape: Shape }
 
-pub type Report { rows: Spool<Row> }
+pub type Report {
+  rows: Spool<Row>,  // In the order of their ids.
+  highest_total: Int,
+}
 
 // Reads the store twice: once as it would be with the offer, and once as it stands.
 pub fn Quote.run(self, stored: SiteFile, offer: Batch, scratch: Scratch) -> Report {
@@ -21,18 +24,27 @@ pub fn Quote.run(self, stored: SiteFile, offer: Batch, scratch: Scratch) -> Repo
     if @filter.admits(site) { proposed.push(site) }
   }
 
-  Report { rows: groups.rows_for(scratch, @shape, Group { proposed, book, today }) }
+  Report(groups.rows_for(scratch, @shape, Group { proposed, book, today }))
 }
 
-pub fn Report.write<E>(self, print: fn([u8]) fails E) {
-  for _ in @rows.reader() {}  // This finds a damaged scratch file before any row is printed.
+// Reading the rows here also finds a damaged scratch file before part of a report is printed.
+fn Report.new(take rows: Spool<Row>) -> Report {
+  var highest_total = 0
+  for row in rows.reader() { highest_total = max(highest_total, row.placement.total) }
+  Report { rows, highest_total }
+}
 
-  print("id,total,today,sites,left,bottom,right,top\n")
+pub fn Report.is_within(self, limit: Value) -> Bool { @highest_total <= limit }
+
+pub fn Report.write<E>(self, limit: Value?, print: fn([u8]) fails E) {
+  print("id,total,today,sites,left,bottom,right,top")
+  print(if limit is none { "\n" } else { ",room\n" })
   for row in @rows.reader() {
     Area { left, bottom, right, top } = row.placement.area
     numbers = [row.placement.total, row.today, row.sites, left, bottom, right, top]
     var cells: List<Text> = [row.site.id]
     for number in numbers { cells.push("{number}") }
+    if limit is some(most) { cells.push("{most - row.placement.total}") }
     print(site_csv.line_of(cells))
   }
 }
