@@ -60,7 +60,8 @@ data Terms {
   width: Length,   // the rectangle's size along x
   height: Length,  // and along y
   limit: Value?,   // exit with 4 if any total is more than this
-}
+  accept: Bool,    // load the sites, unless a total is over the limit
+} where not accept or limit is not none, "--accept needs --limit"
 
 Terms is cli.Cli
 
@@ -68,6 +69,12 @@ data OverLimit {}
 
 OverLimit is Shown {
   fn text(self) -> LogLine { "the offer is over the limit" }
+}
+
+data ReportLost {}
+
+ReportLost is Shown {
+  fn text(self) -> LogLine { "the offer was accepted, but its report couldn't be printed" }
 }
 
 type Ids = List<Text> where it.size > 0
@@ -103,7 +110,7 @@ fn load(folder: Path, scratch: Scratch, input_path: Path?, options: Load) {
   input = io.reader_or_stdin(input_path)
   io.make_folders(folder)
   loaded = store.load(folder, read_batch(input, scratch, options))
-  Console.print("added {loaded.added}, replaced {loaded.replaced}")
+  Console.print("{loaded}")
 }
 
 fn list(folder: Path, filter: Filter) {
@@ -150,11 +157,20 @@ fn quote_offer(
   store.refuse_missing(folder)  // A long offer would spill there, and fail for the wrong reason.
   offer = read_batch(input, scratch, reading)
 
-  sites = store.open(folder)
-  store.refuse_unknown_kinds(sites, filter.kinds, offer)
-  shape = Shape { width: terms.width, height: terms.height }
-  report = Quote { filter, shape }.run(sites, offer, scratch)
-  io.with_stdout(print => report.write(terms.limit, print))
+  request = Quote { filter, shape: Shape { width: terms.width, height: terms.height } }
+  (report, loaded) = if terms.accept and terms.limit is some(limit) {
+    request.accept(folder, offer, limit, scratch)
+  } else {
+    (request.run(store.open(folder), offer, scratch), none)
+  }
+
+  if loaded is some(counts) { io.print_error("{counts}") }
+  io.with_stdout(print => report.write(terms.limit, print)) catch failure {
+    // Any other exit code would suggest that the store is as it was.
+    if loaded is not none { fail ReportLost {} }
+    fail failure
+  }
+
   if terms.limit is some(limit) and not report.is_within(limit) { fail OverLimit {} }
 }
 
@@ -183,6 +199,7 @@ fn main() -> u8 {
       io.Error(_) => 2
       blocks.Damaged(_) => 3
       OverLimit(_) => 4
+      ReportLost(_) => 101
     }
 
     return io.report(exit_code, "crowded: {failure}")

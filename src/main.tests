@@ -479,7 +479,8 @@ test "a quote reads what a load would" with scenarios {
 test "a quote needs a sound store, which may be empty" with scenarios {
   long = site_csv.header + List.filled_by(500, index => "{index},0,0,1,\n").join("")
   with_portfolio(() => {
-    expect run_command("elsewhere quote - --width 1 --height 1 --memory 64K", input: long)
+    options = each("", "--limit 0 --accept")
+    expect run_command("elsewhere quote - --width 1 --height 1 --memory 64K {options}", input: long)
       == failed(1, "there's no store in that folder, so load some sites first")
     expect read_file_bytes("elsewhere/sites") is none
 
@@ -489,7 +490,7 @@ test "a quote needs a sound store, which may be empty" with scenarios {
 
     saved[saved.size - 20] ^= 1
     write_file("db/sites", saved)
-    expect quoted(each("", "--kind mill", "--kind castle"), each("", "p,5,5,50,mill\n"))
+    expect quoted(options + each("", " --kind mill", " --kind castle"), each("", "p,5,5,50,mill\n"))
       == failed(3, "\"db/sites\" is damaged")
   })
 }
@@ -529,6 +530,41 @@ test "a refusal comes before the limit" with scenarios {
   })
 }
 
+test "an offer is loaded whole if every row is within the limit, or else not at all"
+    with scenarios {
+  with_portfolio(() => {
+    too_much = "\"r, annex\",25,5,40,shop\nb,95,100,200,home\nq,15,0,10,shop\n"
+    expect quoted("--accept --limit 300", too_much) == over_limit("""
+      {quote_header},room
+      b,1200,1000,2,90,90,100,100,-900
+      q,300,250,3,15,-5,25,5,0
+      "r, annex",300,250,3,15,-5,25,5,0
+
+      """)
+    expect quoted("--accept", "v,1,1,5,\n") == failed(2, "--accept needs --limit (see --help)")
+    expect quoted("--accept --limit 999 --kind hmoe", "v,1,1,5,\n") == no_such_kind("hmoe")
+    expect run_command("db list") == printed(portfolio)
+
+    fitting = "t,10,-10,30,shop\nc,20,0,120,home\nu,300,300,5000,farm\n"
+    expect quoted("--max-value 1000 --accept --limit 350", fitting) == CommandResult {
+      stdout: "{quote_header},room\nc,350,450,3,10,-10,20,0,0\nt,350,450,3,10,-10,20,0,0\n",
+      stderr: "added 2, replaced 1\n",
+    }
+
+    expect run_command("db list") == printed("""
+      id,x,y,value,kind
+      a,0,0,100,shop
+      b,10,0,200,home
+      c,20,0,120,home
+      d,100,100,1000,farm
+      e,3,2,0,home
+      t,10,-10,30,shop
+      u,300,300,5000,farm
+
+      """)
+  })
+}
+
 fn by_id(sites: [(SmallId, SmallPoint)]) -> Map<Int, Point> {
   Map.of(sites, ((id, site)) => (Int(id), site.point()))
 }
@@ -564,7 +600,7 @@ fn modeled_quote(
 
 type SmallLimit = Int where 0 <= it <= 12
 
-test "the quote is the model's" (
+test "the quote is the model's, and so is the store that it leaves" (
   stored: List<(SmallId, SmallPoint)>,
   offered: List<(SmallId, SmallPoint)>,
   size: SmallShape,
@@ -578,6 +614,16 @@ test "the quote is the model's" (
     expect run_command("db load -", input: csv_of(before)).exit_code == 0
     expect run_command("db quote - {options}", input: csv_of(offer)) == expected
     expect run_command("db list") == printed(csv_of(before))
+
+    var after = copy before, accepted = copy expected
+    if expected.exit_code == 0 {
+      for id, point in offer { after[id] = point }
+      added = after.size - before.size
+      accepted.stderr = "added {added}, replaced {offer.size - added}\n"
+    }
+
+    expect run_command("db quote - {options} --accept", input: csv_of(offer)) == accepted
+    expect run_command("db list") == printed(csv_of(after))
   })
 }
 
@@ -585,6 +631,7 @@ table Change | arguments: Str {
   load       | "db load changes.csv"
   reload     | "db load town.csv"
   remove     | "db remove manor mill"
+  accept     | "db quote changes.csv --width 40 --height 30 --limit 1400 --accept"
 }
 
 test "whatever fails, a change happens completely or not at all" with scenarios {
@@ -601,4 +648,17 @@ test "two commands at once act as if one ran after the other" with scenarios {
     Change.all.map(change => change.arguments) + ["db list", "db worst --width 10 --height 10 -n 9"]
   (first, second) = (each(commands), each(commands))
   with_town(() => check_concurrent(first, second, reads: ["db list"]))
+}
+
+test "of two offers that each fit but together don't, only one is accepted" with scenarios {
+  accept = "db quote - --width 10 --height 10 --limit 1100 --accept"
+  (first, second) = (site_csv.header + "m,95,95,60,\n", site_csv.header + "n,99,99,60,\n")
+  with_portfolio(() => {
+    if each(true, false) {
+      check_concurrent(accept, accept, reads: ["db list"], first_input: first, second_input: second)
+    } else {
+      expect run_command(accept, input: first).exit_code == 0
+      expect run_command(accept, input: second).exit_code == 4
+    }
+  })
 }

@@ -6,7 +6,7 @@ import ./site { Site }
 import ./site_csv
 import ./site_file { SiteFile }
 import ./spool { Scratch, Spool }
-import ./store { Batch }
+import ./store { Batch, Loaded, Turn }
 
 pub data Quote { filter: Filter, shape: Shape }
 
@@ -17,6 +17,8 @@ pub type Report {
 
 // Reads the store twice: once as it would be with the offer, and once as it stands.
 pub fn Quote.run(self, stored: SiteFile, offer: Batch, scratch: Scratch) -> Report {
+  store.refuse_unknown_kinds(stored, @filter.kinds, offer)
+
   var book = Spool<Point>(scratch), today = Spool<Point>(scratch), proposed = Spool<Site>(scratch)
   offer.preview(stored, site => if @filter.admits(site) { book.push(site.point()) })
   stored.each(site => if @filter.admits(site) { today.push(site.point()) })
@@ -25,6 +27,21 @@ pub fn Quote.run(self, stored: SiteFile, offer: Batch, scratch: Scratch) -> Repo
   }
 
   Report(groups.rows_for(scratch, @shape, Group { proposed, book, today }))
+}
+
+// Loads the offer if every row is within the limit. The quote and the load share one turn, so the
+// book that was quoted is the store that results.
+pub fn Quote.accept(
+  self,
+  folder: Path,
+  offer: Batch,
+  limit: Value,
+  scratch: Scratch,
+) -> (Report, Loaded?) {
+  turn = Turn(folder)
+  report = @run(turn.sites, offer, scratch)
+  if not report.is_within(limit) { return (report, none) }
+  (report, turn.load(offer))
 }
 
 // Reading the rows here also finds a damaged scratch file before part of a report is printed.

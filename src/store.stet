@@ -67,6 +67,10 @@ pub fn Batch.new(take incoming: Sorter<Site>) -> Batch {
 
 pub data Loaded { added: Int, replaced: Int }
 
+pub Loaded is Shown {
+  fn text(self) -> Text { "added {@added}, replaced {@replaced}" }
+}
+
 // Visits the sites that the store would have after the load, in the order of their ids. Each of the
 // batch's takes the place of any stored site with its id.
 fn Batch.merge<E>(self, stored: read SiteFile?, keep: fn(Site) fails E) -> Loaded {
@@ -99,22 +103,33 @@ pub fn Batch.preview<E>(self, stored: SiteFile, visit: fn(Site) fails E) {
 // The folder has to exist, but needn't have a store yet.
 pub fn load(folder: Path, batch: Batch) -> Loaded {
   _lock = io.lock("{folder}/")
-  stored = site_file.open(sites_path(folder))
+  save_merged(folder, site_file.open(sites_path(folder)), batch)
+}
 
+fn save_merged(folder: Path, stored: read SiteFile?, batch: Batch) -> Loaded {
   var loaded = Loaded { added: 0, replaced: 0 }
   site_file.save(sites_path(folder), keep => { loaded = batch.merge(stored, keep) })
   loaded
 }
 
+// A turn at changing a store that exists. No other command can change its sites until it's dropped.
+pub type Turn { folder: Path, lock: io.Lock, pub readonly sites: SiteFile }
+
+pub fn Turn.new(folder: Path) -> Turn {
+  lock = io.lock("{folder}/") catch io.Error { reason: :missing, .. } { fail Refusal.no_store }
+  Turn { folder, lock, sites: open(folder) }
+}
+
+pub fn Turn.load(take self, batch: Batch) -> Loaded { save_merged(@folder, @sites, batch) }
+
 // Removes all of these sites, or none of them if one isn't there. Returns how many that was.
 pub fn remove(folder: Path, ids: [Text]) -> Int {
-  _lock = io.lock("{folder}/") catch io.Error { reason: :missing, .. } { fail Refusal.no_store }
-  stored = open(folder)
+  turn = Turn(folder)
 
   var unseen = Set.of(ids)
   count = unseen.size
   site_file.save(sites_path(folder), keep => {
-    stored.each(current => {
+    turn.sites.each(current => {
       if unseen.has(current.id) { _ = unseen.swap_remove(current.id) } else { keep(current) }
     })
 
