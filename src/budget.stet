@@ -11,7 +11,7 @@ pub data Budget {
   fan_out: FanOut,          // How many spools are written or merged side by side.
   sort_bytes: Positive,     // What a sorter holds before it saves a run.
   strip_columns: Positive,  // How many columns are swept at once.
-  grid_side: grid.Side,     // The most regions that the grid has each way.
+  grid_side: grid.Side,     // The most regions that the grid has each way, or positions in a chart.
 }
 
 pub fn Budget.of(memory: Memory) -> Budget {

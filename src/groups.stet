@@ -1,7 +1,9 @@
 // Works out each proposed site's row of a quote, without reading the whole book for each.
 //
 // The proposed sites are halved again and again by where they are, and each half keeps only the
-// points that are within its reach.
+// points that are within its reach. That stops at a single spot, which is swept, or at a crowded
+// neighborhood, whose sites share their charts.
+import ./chart { Chart, Square }
 import ./covering { worst_covering }
 import ./geometry { Area, Placement, Point, Shape }
 import ./site { Site }
@@ -32,6 +34,8 @@ pub fn rows_for(scratch: Scratch, shape: Shape, take whole: Group) -> Spool<Row>
         Point { x: extent.left, y: extent.bottom, value: 0 },
         edit rows,
       )
+    } else if group.square_to_chart(scratch, shape, extent) is some(square) {
+      group.chart_in(shape, square, edit rows)
     } else {
       (low, high) = halves_of(extent, shape)
       var larger = group.part_in(scratch, shape, low), smaller = group.part_in(scratch, shape, high)
@@ -109,6 +113,32 @@ fn value_and_count_in(points: Spool<Point>, area: Area) -> (Int, Int) {
   }
 
   (value, count)
+}
+
+// Sweeping a point takes about as long as charting this many positions.
+const positions_per_point = 100
+
+// Has all the positions that cover any of the group's sites. It's none if its charts wouldn't fit
+// in memory, or if there are so few points that sweeping would be quicker.
+fn Group.square_to_chart(self, scratch: Scratch, shape: Shape, extent: Area) -> Square? {
+  side =
+    max(extent.right - extent.left + shape.width, extent.top - extent.bottom + shape.height) + 1
+  if side > scratch.budget.grid_side or side * side > positions_per_point * @book.size {
+    return none
+  }
+
+  Square { left: extent.left, bottom: extent.bottom, side }
+}
+
+fn Group.chart_in(self, shape: Shape, square: Square, edit rows: Sorter<Row>) {
+  totals = Chart(shape, square, @book, :value)
+  counts = Chart(shape, square, @book, :count)
+  todays = Chart(shape, square, @today, :value)
+  for site in @proposed.reader() {
+    placement = totals.worst_covering(site.point())
+    Area { right, top, .. } = placement.area
+    rows.push(Row { site, placement, today: todays.at(right, top), sites: counts.at(right, top) })
+  }
 }
 
 pub Row is Record {

@@ -62,8 +62,12 @@ fn crowd(edit rng: random.Rng, count: Int) -> List<Point> {
 test "the same holds on a crowded map" (seed: u16, size: SmallShape, tiny: TinyBudget) {
   var rng = random.new(seed)
   (offered, stored) = (crowd(edit rng, 10), crowd(edit rng, 40))
-  expect find(offered, stored, size.shape(), tiny.scratch())
-    == modeled_rows(offered, stored, size.shape())
+  expected = modeled_rows(offered, stored, size.shape())
+  expect find(offered, stored, size.shape(), tiny.scratch()) == expected
+
+  // With room for one chart of the whole map, nothing is swept.
+  expect find(offered, stored, size.shape(), Scratch { folder: ".", budget: Budget.of(1 << 20) })
+    == expected
 }
 
 test "a failing disk may stop the work, but can't change a row" {
@@ -87,4 +91,13 @@ test "the far corners of the map, and the largest total" {
   apart =
     find(offered, [], Shape { width: each(0, 2 * far), height: each(0, 2 * far - 1) }, scratch)
   expect apart.map(row => row.placement.total) == [most - 1, 1]
+}
+
+test "a chart holds the largest total too, at the edge of the map" {
+  (far, most) = (each(-max_coordinate, max_coordinate - 1), Int.max_value())
+  offered = [Point { x: far, y: far + 1, value: 1 }, Point { x: far + 1, y: far, value: 0 }]
+  stored = [Point { x: far + 1, y: far + 1, value: most - 1 }]
+  shape = Shape { width: each(0, 1), height: each(0, 1) }
+  expect find(offered, stored, shape, Scratch { folder: ".", budget: Budget.of(1 << 20) })
+    == modeled_rows(offered, stored, shape)
 }
