@@ -38,25 +38,32 @@ def check(commands, memories, refused_line=None):
             assert peak <= memory + OVERHEAD, f"`{arguments}` used {peak}K with --memory {memory}K"
 
 
-def write_sites(count, kind):
+def write_sites(count, kind, side=10**7):
     """The sites are spread evenly, which leaves the grid little to dismiss."""
     rng = random.Random(3)
     with open("sites.csv", "w") as file:
         file.write(HEADER)
         for number in rng.sample(range(count), count):
-            x, y, value = (rng.randrange(10**7) for _ in range(3))
+            x, y, value = (rng.randrange(side) for _ in range(3))
             file.write(f"P{number},{x},{y},{value},{kind}\n")
 
 
 LOAD = "load sites.csv"
 SMALL = "worst --width 30000 --height 30000 -n 2"
 WHOLE_MAP = "worst --width 10000000 --height 10000000"  # It sweeps and lists every site.
+QUOTE = f"quote sites.csv --width 30000 --height 30000 --accept --limit {2**63 - 1}"
 
 write_sites(400_000, "home")
 check([LOAD, SMALL, WHOLE_MAP, "list", "remove P7"], [64, 4 * MEGABYTE, 16 * MEGABYTE, 64 * MEGABYTE])
 
+# An offer as long as the store, and one whose sites are each within reach of the whole map.
+with open("few.csv", "w") as file:
+    file.write(HEADER + "a,1,1,0,\nb,9000000,9000000,0,\n")
+QUOTE_WHOLE_MAP = "quote few.csv --width 10000000 --height 10000000"
+check([QUOTE, QUOTE_WHOLE_MAP], [64, 4 * MEGABYTE, 16 * MEGABYTE])
+
 # That only shows something if these sites would take far more when nothing holds them back.
-for arguments in [LOAD, SMALL, WHOLE_MAP]:
+for arguments in [LOAD, SMALL, WHOLE_MAP, QUOTE, QUOTE_WHOLE_MAP]:
     assert peak_of(arguments, 1024 * MEGABYTE) > 16 * MEGABYTE + OVERHEAD, arguments
 
 # Each of these makes one row of all the sites. It's refused before it fills the memory.
@@ -80,13 +87,19 @@ for columns, refused_line in [(16_384, None), (16_385, 1)]:
             file.write(row + ",cell" * (columns - 4) + "\n")
     check(["load wide.csv"], [64], refused_line)
 
+# These towns are so crowded that a quote charts them whole, with the largest charts that fit.
+for memory, side in [(4 * MEGABYTE, 240), (64 * MEGABYTE, 1_000)]:
+    shutil.rmtree("db")
+    write_sites(400_000, "home", side)
+    check([LOAD, "quote sites.csv --width 10 --height 10"], [memory])
+
 # Long rows are held whole, but only a few at a time.
 shutil.rmtree("db")
 write_sites(300, "k" * 100_000)
-check([LOAD, WHOLE_MAP], [64, 4 * MEGABYTE])
+check([LOAD, WHOLE_MAP, QUOTE], [64, 4 * MEGABYTE])
 
 # So are the longest that a load accepts, which are a sixteenth of the memory, or else 128K.
 for memory, count in [(64, 300), (4 * MEGABYTE, 150), (16 * MEGABYTE, 40)]:
     shutil.rmtree("db")
     write_sites(count, "k" * (max(memory // 16, 128) * 1024 - 40))
-    check([LOAD, WHOLE_MAP, "list", "remove P7"], [memory])
+    check([LOAD, WHOLE_MAP, QUOTE, "list", "remove P7"], [memory])
