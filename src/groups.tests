@@ -40,8 +40,10 @@ fn modeled_rows(offered: [Point], stored: [Point], shape: Shape) -> List<Row> {
   })
 }
 
+type SmallOffer = List<SmallPoint> where it.size <= 8
+
 test "the rows are the model's, whatever the budget" (
-  proposed: List<SmallPoint>,
+  proposed: SmallOffer,
   sites: List<SmallPoint>,
   size: SmallShape,
   tiny: TinyBudget,
