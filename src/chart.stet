@@ -1,20 +1,68 @@
 // Adds up what the rectangle covers at every position in a small square. It takes one pass over the
 // points, however many proposed sites then look at it.
+import ./coverage { count_covered, covers, is_worst_covering, value_covered }
 import ./geometry { Coordinate, Placement, Point, Shape }
-import ./spool { Spool }
-import ./tables { Cells, Tally }
+import ./spool { Spool, reads_back }
+import ./tables { Cells, Tally, number_at }
 
 // Some positions for the rectangle's top right corner.
 pub data Square { left: Coordinate, bottom: Coordinate, side: Size }
 
+pub spec fn Square.has(self, right: Int, top: Int) -> Bool {
+  @left <= right < @left + @side and @bottom <= top < @bottom + @side
+}
+
+// It has every position that covers the spot.
+pub spec fn Square.surrounds(self, spot: Point, shape: Shape) -> Bool {
+  @has(spot.x, spot.y) and @has(spot.x + shape.width, spot.y + shape.height)
+}
+
 // What's added up for each point.
 pub type Measure = value | count
 
-pub type Chart { shape: Shape, square: Square, totals: List<List<Int>> }
+spec fn Measure.covered(self, points: [Point], shape: Shape, right: Int, top: Int) -> Int {
+  match self {
+    :value => value_covered(points, shape, right, top)
+    :count => count_covered(points, shape, right, top)
+  }
+}
+
+pub type Chart { pub readonly shape: Shape, pub readonly square: Square, totals: List<List<Int>> }
+
+pub spec fn Chart.shows(self, right: Int, top: Int) -> Int {
+  number_at(@totals, right - @square.left, top - @square.bottom)
+}
+
+pub spec fn Chart.is_of(self, points: [Point], measure: Measure) -> Bool {
+  every right: Int {
+    every top: Int {
+      if @square.has(right, top) {
+        @shows(right, top) == measure.covered(points, @shape, right, top)
+      }
+    }
+  }
+}
 
 pub fn Chart.new(shape: Shape, square: Square, points: Spool<Point>, measure: Measure) -> Chart {
+  claim if succeeds { result.shape == shape and result.square == square }
+  claim if succeeds and reads_back() { result.is_of(points.records, measure) }
+
   var tally = Tally(square.side)
   for point in points.reader() {
+    invariant _rest.records() == points.records and tally.side == square.side
+    invariant if reads_back() {
+      every row in 0..square.side {
+        every column in 0..square.side {
+          tally.total_at(column, row) == measure.covered(
+            points.records[.._rest.done()],
+            shape,
+            square.left + column,
+            square.bottom + row,
+          )
+        }
+      }
+    }
+
     tally.add(square.cells_covering(shape, point), if measure is :value { point.value } else { 1 })
   }
 
@@ -23,6 +71,13 @@ pub fn Chart.new(shape: Shape, square: Square, points: Spool<Point>, measure: Me
 
 // Those of the square's positions at which the rectangle covers the point.
 fn Square.cells_covering(self, shape: Shape, point: Point) -> Cells {
+  claim result.fits(@side)
+  claim every row in 0..@side {
+    every column in 0..@side {
+      result.include(column, row) == covers(shape, @left + column, @bottom + row, point)
+    }
+  }
+
   corners = shape.corners_covering(point)
   Cells {
     left: (corners.left - @left).clamp(0, @side),
@@ -33,16 +88,53 @@ fn Square.cells_covering(self, shape: Shape, point: Point) -> Cells {
 }
 
 pub fn Chart.at(self, right: Int, top: Int) -> Int {
+  claim result == @shows(right, top)
+
   @totals[top - @square.bottom][right - @square.left]
+}
+
+// The placement covers the spot, and wins against each position before this one that does too.
+spec fn Chart.is_worst_until(
+  self,
+  worst: Placement,
+  spot: Point,
+  next_right: Int,
+  next_top: Int,
+) -> Bool {
+  area = worst.area
+  area.right - area.left == @shape.width
+    and area.top - area.bottom == @shape.height
+    and covers(@shape, area.right, area.top, spot)
+    and worst.total == @shows(area.right, area.top)
+    and (area.top < next_top or (area.top == next_top and area.right <= next_right))
+    and every right: Int {
+      every top: Int {
+        if covers(@shape, right, top, spot)
+            and (top < next_top or (top == next_top and right < next_right)) {
+          wins_ties = top < area.top or (top == area.top and right < area.right)
+          @shows(right, top) < worst.total or (@shows(right, top) == worst.total and not wins_ties)
+        }
+      }
+    }
 }
 
 // Of several, this is the lowest, and of those the leftmost. The square has to have every position
 // that covers the spot.
 pub fn Chart.worst_covering(self, spot: Point) -> Placement {
+  claim every points: List<Point> {
+    if @is_of(points, :value) and @square.surrounds(spot, @shape) {
+      is_worst_covering(result, spot, points, @shape)
+    }
+  }
+
   corners = @shape.corners_covering(spot)
   var worst = Placement { area: @shape.with_corner(spot.x, spot.y), total: @at(spot.x, spot.y) }
   for top in corners.bottom..corners.top + 1 {
+    invariant @is_worst_until(worst, spot, spot.x, top)
+
     for right in corners.left..corners.right + 1 {
+      invariant @is_worst_until(worst, spot, right, top)
+
       total = @at(right, top)
       if total > worst.total {
         worst = Placement { area: @shape.with_corner(right, top), total }

@@ -70,3 +70,29 @@ pub spec fn is_right_answer(
     and placements.size <= max(count, 0)
     and (placements.size >= count or have_no_value(left_over(points, shape, placements)))
 }
+
+pub spec fn count_covered(points: [Point], shape: Shape, right: Int, top: Int) -> Int {
+  points.count(point => covers(shape, right, top, point))
+}
+
+// The placement has the right size and covers the spot, and its total is just what it covers. No
+// position that covers the spot beats it.
+pub spec fn is_worst_covering(
+  placement: Placement,
+  spot: Point,
+  points: [Point],
+  shape: Shape,
+) -> Bool {
+  area = placement.area
+  area.right - area.left == shape.width
+    and area.top - area.bottom == shape.height
+    and covers(shape, area.right, area.top, spot)
+    and placement.total == value_covered(points, shape, area.right, area.top)
+    and every right: Int {
+      every top: Int {
+        if covers(shape, right, top, spot) {
+          not is_beaten_at(placement, points, shape, right, top)
+        }
+      }
+    }
+}
