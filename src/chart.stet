@@ -27,25 +27,34 @@ spec fn Measure.covered(self, points: [Point], shape: Shape, right: Int, top: In
   }
 }
 
-pub type Chart { pub readonly shape: Shape, pub readonly square: Square, totals: List<List<Int>> }
+pub type Chart {
+  pub readonly shape: Shape,
+  pub readonly square: Square,
+  totals: List<List<Int>>,
+  pub readonly points: ProofOnly<List<Point>>,
+}
 
 pub spec fn Chart.shows(self, right: Int, top: Int) -> Int {
   number_at(@totals, right - @square.left, top - @square.bottom)
 }
 
-pub spec fn Chart.is_of(self, points: [Point], measure: Measure) -> Bool {
+// This holds if the points read back.
+pub spec fn Chart.is_valid(self, measure: Measure) -> Bool {
   every right: Int {
     every top: Int {
       if @square.has(right, top) {
-        @shows(right, top) == measure.covered(points, @shape, right, top)
+        @shows(right, top) == measure.covered(@points, @shape, right, top)
       }
     }
   }
 }
 
 pub fn Chart.new(shape: Shape, square: Square, points: Spool<Point>, measure: Measure) -> Chart {
-  claim if succeeds { result.shape == shape and result.square == square }
-  claim if succeeds and reads_back() { result.is_of(points.records, measure) }
+  claim if succeeds {
+    result.shape == shape and result.square == square and result.points == points.records
+  }
+
+  claim if succeeds and reads_back() { result.is_valid(measure) }
 
   var tally = Tally(square.side)
   for point in points.reader() {
@@ -66,7 +75,7 @@ pub fn Chart.new(shape: Shape, square: Square, points: Spool<Point>, measure: Me
     tally.add(square.cells_covering(shape, point), if measure is :value { point.value } else { 1 })
   }
 
-  Chart { shape, square, totals: tally.totals() }
+  Chart { shape, square, totals: tally.totals(), points: proof_only(points.records) }
 }
 
 // Those of the square's positions at which the rectangle covers the point.
@@ -121,10 +130,8 @@ spec fn Chart.is_worst_until(
 // Of several, this is the lowest, and of those the leftmost. The square has to have every position
 // that covers the spot.
 pub fn Chart.worst_covering(self, spot: Point) -> Placement {
-  claim every points: List<Point> {
-    if @is_of(points, :value) and @square.surrounds(spot, @shape) {
-      is_worst_covering(result, spot, points, @shape)
-    }
+  claim if @is_valid(:value) and @square.surrounds(spot, @shape) {
+    is_worst_covering(result, spot, @points, @shape)
   }
 
   corners = @shape.corners_covering(spot)

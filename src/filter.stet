@@ -1,6 +1,6 @@
 // Chooses which of the stored sites a command looks at.
 import cli
-import ./geometry { Area, Value }
+import ./geometry { Area, Point, Value }
 import ./site { Site }
 
 pub data Filter {
@@ -21,6 +21,12 @@ pub spec fn Filter.is_passed_by(self, site: Site) -> Bool {
     and if @within?.area is some(area) {
       area.left <= site.x <= area.right and area.bottom <= site.y <= area.top
     }
+}
+
+pub spec fn points_passing(filter: Filter, sites: [Site]) -> [Point] {
+  sites
+    .filter(site => filter.is_passed_by(site))
+    .map(site => Point { x: site.x, y: site.y, value: site.value })
 }
 
 pub fn Filter.admits(self, site: Site) -> Bool {

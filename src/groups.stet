@@ -3,12 +3,15 @@
 // The proposed sites are halved again and again by where they are, and each half keeps only the
 // points that are within its reach. That stops at a single spot, which is swept, or at a crowded
 // neighborhood, whose sites share their charts.
+part proofs/groups
+
 import ./chart { Chart, Square }
+import ./coverage { count_covered, covers, is_worst_covering, value_covered }
 import ./covering { worst_covering }
 import ./geometry { Area, Placement, Point, Shape }
 import ./site { Site }
 import ./sorter { Sortable, Sorter }
-import ./spool { Record, Scratch, Spool }
+import ./spool { Record, Scratch, Spool, reads_back }
 
 // Some proposed sites, and at least the points that could share a rectangle with one of them. The
 // values in the book have to add up to an Int, and so do today's.
@@ -22,20 +25,60 @@ pub data Row {
   sites: Int,  // How many of the book's sites it covers.
 }
 
+pub spec fn Row.is_right(self, book: [Point], today: [Point], shape: Shape) -> Bool {
+  area = @placement.area
+  is_worst_covering(@placement, @site.point(), book, shape)
+    and @today == value_covered(today, shape, area.right, area.top)
+    and @sites == count_covered(book, shape, area.right, area.top)
+}
+
+// Each proposed site has just one row, and there are no others.
+pub spec fn are_rows_of(rows: [Row], proposed: [Site]) -> Bool {
+  every site: Site {
+    rows.count(row => row.site == site) == proposed.count_of(site)
+  }
+}
+
 // Returns a row for each proposed site, in the order of their ids.
 pub fn rows_for(scratch: Scratch, shape: Shape, take whole: Group) -> Spool<Row> {
+  spec proposed = old whole.proposed.records
+  spec book = old whole.book.records
+  spec today = old whole.today.records
+  claim if succeeds and reads_back() {
+    are_rows_of(result.records, proposed)
+      and every row in result.records { row.is_right(book, today, shape) }
+  }
+
   var rows = Sorter<Row>(scratch), pending: List<Group> = [whole]
   while pending.pop() is some(group) {
+    invariant if reads_back() { rows.is_valid() }
+    invariant if reads_back() {
+      every row in rows.records { row.is_right(book, today, shape) }
+    }
+
+    invariant if reads_back() {
+      every waiting in pending { waiting.stands_for(book, today, shape) }
+    }
+
+    invariant if reads_back() {
+      every site: Site {
+        times_in(rows.records, site) + times_waiting(pending, site) == proposed.count_of(site)
+      }
+    }
+
     extent = extent_of(group.proposed) else continue
+    spec before = rows.records
     if extent.left == extent.right and extent.bottom == extent.top {
-      group.sweep_at(
-        scratch,
-        shape,
-        Point { x: extent.left, y: extent.bottom, value: 0 },
-        edit rows,
-      )
+      spot = Point { x: extent.left, y: extent.bottom, value: 0 }
+      group.sweep_at(scratch, shape, spot, edit rows)
+      proof if reads_back() {
+        rows_stay_right(group, before, rows.records, book, today, shape)
+      }
     } else if group.square_to_chart(scratch, shape, extent) is some(square) {
       group.chart_in(shape, square, edit rows)
+      proof if reads_back() {
+        rows_stay_right(group, before, rows.records, book, today, shape)
+      }
     } else {
       (low, high) = halves_of(extent, shape)
       var larger = group.part_in(scratch, shape, low), smaller = group.part_in(scratch, shape, high)
@@ -51,8 +94,12 @@ pub fn rows_for(scratch: Scratch, shape: Shape, take whole: Group) -> Spool<Row>
 }
 
 fn extent_of(sites: Spool<Site>) -> Area? {
+  claim if succeeds and reads_back() { are_all_in(sites.records, result) }
+
   var extent: Area? = none
   for site in sites.reader() {
+    invariant if reads_back() { are_all_in(sites.records[.._rest.done()], extent) }
+
     extent = (extent else site.point().area()).including(site.point())
   }
 
@@ -61,6 +108,10 @@ fn extent_of(sites: Spool<Site>) -> Area? {
 
 // Cuts across the side that more rectangles fit along, since those halves share the fewest points.
 fn halves_of(area: Area, shape: Shape) -> (Area, Area) {
+  claim every site: Site {
+    if is_in(site, area) { is_in(site, result.0) != is_in(site, result.1) }
+  }
+
   (width, height) = (area.right - area.left, area.top - area.bottom)
   if i128(width) * (shape.height + 1) > i128(height) * (shape.width + 1) {
     middle = area.left + width / 2
@@ -72,13 +123,31 @@ fn halves_of(area: Area, shape: Shape) -> (Area, Area) {
 }
 
 fn Group.part_in(self, scratch: Scratch, shape: Shape, half: Area) -> Group {
+  claim if succeeds and reads_back() {
+    every site: Site {
+      result.proposed.records.count_of(site)
+        == if is_in(site, half) { @proposed.records.count_of(site) } else { 0 }
+    }
+  }
+
+  claim if succeeds and reads_back() { result.stands_for(@book.records, @today.records, shape) }
+
   var proposed = Spool<Site>(scratch)
   for site in @proposed.reader() {
+    invariant if reads_back() {
+      proposed.records == @proposed.records[.._rest.done()].filter(other => is_in(other, half))
+    }
+
     if half.has(site.x, site.y) { proposed.push(site) }
   }
 
   reach =
     shape.reach_from(extent_of(proposed) else panic("there's a site at each end of an extent"))
+  proof if reads_back() {
+    reach_is_enough(proposed.records, @book.records, shape, reach)
+    reach_is_enough(proposed.records, @today.records, shape, reach)
+  }
+
   Group {
     proposed,
     book: points_in(scratch, @book, reach),
@@ -87,8 +156,14 @@ fn Group.part_in(self, scratch: Scratch, shape: Shape, half: Area) -> Group {
 }
 
 fn points_in(scratch: Scratch, points: Spool<Point>, area: Area) -> Spool<Point> {
+  claim if succeeds and reads_back() { result.records == only_in(points.records, area) }
+
   var inside = Spool<Point>(scratch)
   for point in points.reader() {
+    invariant if reads_back() {
+      inside.records == only_in(points.records[.._rest.done()], area)
+    }
+
     if area.has(point.x, point.y) { inside.push(point) }
   }
 
@@ -97,15 +172,41 @@ fn points_in(scratch: Scratch, points: Spool<Point>, area: Area) -> Spool<Point>
 
 // Adds the rows of a group whose sites are all on this spot.
 fn Group.sweep_at(self, scratch: Scratch, shape: Shape, spot: Point, edit rows: Sorter<Row>) {
+  claim if succeeds and reads_back() and (old rows).is_valid() { rows.is_valid() }
+  claim if succeeds and reads_back() and are_all_in(@proposed.records, spot.area()) {
+    @adds_rows(old rows.records, rows.records, @proposed.records, shape)
+  }
+
   placement = worst_covering(scratch, shape, spot, @book)
-  (today, _) = value_and_count_in(@today, placement.area)
-  (_, sites) = value_and_count_in(@book, placement.area)
-  for site in @proposed.reader() { rows.push(Row { site, placement, today, sites }) }
+  Area { right, top, .. } = placement.area
+  (today, _) = value_and_count_at(@today, shape, right, top)
+  (_, sites) = value_and_count_at(@book, shape, right, top)
+  for site in @proposed.reader() {
+    invariant _rest.records() == @proposed.records
+    invariant if reads_back() and (old rows).is_valid() { rows.is_valid() }
+    invariant if reads_back() and are_all_in(@proposed.records, spot.area()) {
+      @adds_rows(old rows.records, rows.records, @proposed.records[.._rest.done()], shape)
+    }
+
+    rows.push(Row { site, placement, today, sites })
+  }
 }
 
-fn value_and_count_in(points: Spool<Point>, area: Area) -> (Int, Int) {
+fn value_and_count_at(points: Spool<Point>, shape: Shape, right: Int, top: Int) -> (Int, Int) {
+  claim if succeeds and reads_back() {
+    result.0 == value_covered(points.records, shape, right, top)
+      and result.1 == count_covered(points.records, shape, right, top)
+  }
+
+  area = shape.with_corner(right, top)
   var value = 0, count = 0
   for point in points.reader() {
+    invariant if reads_back() {
+      seen = points.records[.._rest.done()]
+      value == value_covered(seen, shape, right, top)
+        and count == count_covered(seen, shape, right, top)
+    }
+
     if area.has(point.x, point.y) {
       value += point.value
       count += 1
@@ -131,10 +232,22 @@ fn Group.square_to_chart(self, scratch: Scratch, shape: Shape, extent: Area) -> 
 }
 
 fn Group.chart_in(self, shape: Shape, square: Square, edit rows: Sorter<Row>) {
+  spec surrounds_all = every site in @proposed.records { square.surrounds(site.point(), shape) }
+  claim if succeeds and reads_back() and (old rows).is_valid() { rows.is_valid() }
+  claim if succeeds and reads_back() and surrounds_all {
+    @adds_rows(old rows.records, rows.records, @proposed.records, shape)
+  }
+
   totals = Chart(shape, square, @book, :value)
   counts = Chart(shape, square, @book, :count)
   todays = Chart(shape, square, @today, :value)
   for site in @proposed.reader() {
+    invariant _rest.records() == @proposed.records
+    invariant if reads_back() and (old rows).is_valid() { rows.is_valid() }
+    invariant if reads_back() and surrounds_all {
+      @adds_rows(old rows.records, rows.records, @proposed.records[.._rest.done()], shape)
+    }
+
     placement = totals.worst_covering(site.point())
     Area { right, top, .. } = placement.area
     rows.push(Row { site, placement, today: todays.at(right, top), sites: counts.at(right, top) })

@@ -153,6 +153,11 @@ fn quote_offer(
   terms: Terms,
   filter: Filter,
 ) {
+  // It only saves the store by way of `accept`, with the limit that was given.
+  claim never uses site_file.save except [store.Turn.load]
+  claim never uses store.Turn.load except [Quote.accept]
+  claim before Quote.accept(_, _, _, limit, _) { terms.accept and terms.limit == limit }
+
   input = io.reader_or_stdin(input_path)
   store.refuse_missing(folder)  // A long offer would spill there, and fail for the wrong reason.
   offer = read_batch(input, scratch, reading)

@@ -1,7 +1,7 @@
 // Runs a search over the stored sites, and lists the sites within each placement that it finds.
 import ./coverage { is_right_answer }
-import ./filter { Filter }
-import ./geometry { Point, Shape }
+import ./filter { Filter, points_passing }
+import ./geometry { Shape }
 import ./search { Finding, Search, placements_in }
 import ./site { Site }
 import ./site_csv
@@ -36,12 +36,6 @@ Listed is Sortable {
   fn is_before(self, other: Listed) -> Bool { @placement < other.placement }
   fn sort_all(edit records: [Listed]) { records.sort_by_int(listed => listed.placement) }
   fn footprint(self) -> Int { 8 + @site.footprint() }
-}
-
-spec fn points_passing(filter: Filter, sites: [Site]) -> [Point] {
-  sites
-    .filter(site => filter.is_passed_by(site))
-    .map(site => Point { x: site.x, y: site.y, value: site.value })
 }
 
 fn note_site(edit stored: ProofOnly<List<Site>>, site: Site) {
