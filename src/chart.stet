@@ -137,8 +137,6 @@ pub fn Chart.worst_covering(self, spot: Point) -> Placement {
   corners = @shape.corners_covering(spot)
   var worst = Placement { area: @shape.with_corner(spot.x, spot.y), total: @at(spot.x, spot.y) }
   for top in corners.bottom..corners.top + 1 {
-    invariant @is_worst_until(worst, spot, spot.x, top)
-
     for right in corners.left..corners.right + 1 {
       invariant @is_worst_until(worst, spot, right, top)
 

@@ -50,7 +50,6 @@ fn best_within(
 
   var sweep = Sweep(scratch, shape)
   for point in points.reader() {
-    invariant _rest.records() == points.records and sweep.shape == shape
     invariant if reads_back() {
       sweep.is_valid() and sweep.added() == raised(points.records[.._rest.done()], area, floor)
     }

@@ -183,7 +183,6 @@ fn Group.sweep_at(self, scratch: Scratch, shape: Shape, spot: Point, edit rows: 
   (_, sites) = value_and_count_at(@book, shape, right, top)
   for site in @proposed.reader() {
     invariant _rest.records() == @proposed.records
-    invariant if reads_back() and (old rows).is_valid() { rows.is_valid() }
     invariant if reads_back() and are_all_in(@proposed.records, spot.area()) {
       @adds_rows(old rows.records, rows.records, @proposed.records[.._rest.done()], shape)
     }

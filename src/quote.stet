@@ -132,10 +132,6 @@ proof fn rows_show_safety(quote: Quote, report: Report, offered: [Site], limit: 
   claim quote.is_safe(report.book, offered, limit)
 
   prove every site in offered {
-    if quote.filter.is_passed_by(site) { rows.count(row => row.site == site) > 0 }
-  }
-
-  prove every site in offered {
     if quote.filter.is_passed_by(site) {
       any row in rows { row.site == site }
     }

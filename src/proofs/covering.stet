@@ -65,8 +65,6 @@ proof fn covering_positions_agree(points: [Point], shape: Shape, spot: Point) {
           }
       }
     }
-  } by {
-    sliding_loses_nothing(points, shape, spot, right, top)
   }
 }
 
@@ -81,12 +79,6 @@ proof fn best_slides_across(best: Placement?, spot: Point, points: [Point], shap
     right = min(max(found.area.right, spot.x), spot.x + shape.width)
     top = min(found.area.top, spot.y + shape.height)
     prove not is_beaten_at(found, in_reach(points, shape, spot), shape, right, top)
-  } else {
-    prove every right: Int {
-      every top: Int {
-        value_covered(in_reach(points, shape, spot), shape, right, top) == 0
-      }
-    }
   }
 }
 
@@ -107,7 +99,6 @@ proof fn best_slides_up(
   covering_positions_agree(points, shape, spot)
   sliding_loses_nothing(points, shape, spot, below.area.right, below.area.top)
   across = min(max(below.area.right, spot.x), spot.x + shape.width)
-  prove value_covered(line, shape, across, spot.y) >= below.total
   if best is some(found) {
     prove not is_beaten_at(found, line, shape, across, spot.y)
     sliding_loses_nothing(points, shape, spot, found.area.right, found.area.top)
