@@ -55,8 +55,8 @@ None. The owner has settled each one that was asked, and the answers are among t
   store knows none. Of several unknown kinds, the message names the first on the command line. A
   damaged store is reported as damaged, whichever kinds are named.
 - For `quote`, a stored site's kind is known even if the offer replaces that site.
-- An option that takes a value is refused if it's given twice, except for `--kind`. Repeating a flag,
-  such as `--multiline`, changes nothing.
+- An option that takes a value is refused if it's given twice, except for `--kind`. Repeating a
+  flag, such as `--multiline`, changes nothing.
 - Changes wait their turn. A search doesn't wait, and sees the store as it was when it began. If
   another program overwrites the store's file meanwhile, the search reports it as damaged.
 - A quote sees the store as it is once the offer has been read. With `--accept` it's a change, and

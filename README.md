@@ -2,7 +2,8 @@
 
 Keeps insured sites in a store on disk, and finds where an upright rectangle of a given size would
 cover the most value. It lists the sites there, and goes on to further placements among those left
-over. The sites needn't fit in memory.
+over. It also checks proposed sites against a limit before you take them on. The sites needn't fit
+in memory.
 
 ## Using it
 
@@ -36,6 +37,7 @@ The last command prints:
 | `remove ID...` | Removes sites. |
 | `list` | Prints the sites as CSV, sorted by id. |
 | `worst --width W --height H` | Finds the worst placement. `-n N` asks for N placements, `--summary` leaves out their sites, and `--explain` says how much the grid ruled out. |
+| `quote FILE --width W --height H` | Finds the worst placement that would cover each site in FILE. `--limit L` checks their totals, and `--accept` then loads FILE if none is over. |
 
 - Coordinates and sizes are whole numbers in one unit, such as metres. Values are whole currency
   units. A site on the rectangle's edge is inside it.
@@ -44,26 +46,71 @@ The last command prints:
   rows under that option,** without a warning: two `"` marks make one cell of everything between
   them. So compare the count that it prints with the number of sites that you expect. If an id or a
   kind has a line break, what `list` prints needs `--multiline` to load again.
-- `list` and `worst` take the filters `--kind KIND` (which can be repeated), `--min-value N`,
-  `--max-value N` and `--within LEFT,BOTTOM,RIGHT,TOP`. They refuse a kind that no site in the store
-  has, whatever the other filters say. `--kind ''` asks for the sites that have no kind.
+- `list`, `worst` and `quote` take the filters `--kind KIND` (which can be repeated),
+  `--min-value N`, `--max-value N` and `--within LEFT,BOTTOM,RIGHT,TOP`. They refuse a kind that no
+  site has in the store, or in a quote's FILE, whatever the other filters say. `--kind ''` asks for
+  the sites that have no kind.
 - `--memory SIZE` (64M by default) is roughly how much to work in, on top of a few megabytes. The
   rest spills into the store's folder, or into `--scratch FOLDER`. A row of the CSV has to fit in a
   sixteenth of it, or in 128K.
 - It exits with 1 if the data or a kind is refused or there's no store, 2 for a wrong option or a
-  file that can't be read or written, and 3 for a damaged file. 101 means a panic, or that a change
-  was made and its message couldn't be printed.
+  file that can't be read or written, 3 for a damaged file, and 4 for an offer that's over the
+  limit. 101 means a panic, or that a change was made and its message or report couldn't be printed.
+
+## Quoting an offer
+
+    tmp/crowded tmp/db quote - --width 10 --height 10 --limit 650 <<'END'
+    id,x,y,value,kind
+    inn,15,12,100,shop
+    stable,95,85,50,farm
+    END
+
+With the store above, that prints this, and exits with 4 since the inn's area would be 50 over:
+
+    id,total,today,sites,left,bottom,right,top,room
+    inn,700,600,4,10,4,20,14,-50
+    stable,500,450,2,85,75,95,85,150
+
+- FILE is read as `load` reads it. *The book* is the store as it would be with all of FILE loaded,
+  so proposed sites count towards each other's totals, and replace stored ones with their ids.
+- Each row is the worst placement in the book that covers that site. `total` and `sites` are what it
+  covers in the book, and `today` is the value in the same rectangle as the store stands. `room` is
+  the limit less the total, and is only there with `--limit`.
+- With `--accept`, all of FILE is loaded if no total is more than the limit, and otherwise none of
+  it. Other changes wait meanwhile, so two offers can't both use the same room. Plain `load` checks
+  no limit.
+- The filters apply to the book and to `today`. **A proposed site that fails them gets no row and
+  isn't checked, but `--accept` still loads it.**
+
+**What makes a quote slow** is many proposed sites that each have many others within a rectangle's
+width and height of them. Each such neighborhood is swept by itself, at a few million sites a
+second. Crowded neighbors share the work instead if the rectangle is small, which means under about
+1,000 units each way with the default memory, or 32 with the least. So a larger rectangle, a finer
+unit or less memory can each cost a lot. Against 5,000,000 stored sites:
+
+| Offer | Rectangle | Time |
+|-|-|-|
+| 1,000 sites, whether the store has 5 towns or 200 | 400 by 400 | 3 to 6 s |
+| 1,000 sites, in 40 dense towns | 400 by 400, with `--memory 64K` | 23 s |
+| The same | 2,000 by 2,000 | 31 s |
+| 1,000,000 sites, spread evenly | 400 by 400 | 9 s |
+| Any | The whole map | 2.5 s for each site |
 
 ## How it works
 
 1. **Filter** the store's one checksummed file (src/query.stet, src/site_file.stet).
-2. **Bound** each region of a coarse grid by the value that a rectangle could reach from it. Sweeping
-   the most promising region gives a total to beat, and regions below that are dismissed
-   (src/grid.stet, src/search.stet).
+2. **Bound** each region of a coarse grid by the value that a rectangle could reach from it.
+Sweeping the most promising region gives a total to beat, and regions below that are dismissed
+(src/grid.stet, src/search.stet).
 3. **Divide** the rest into strips, sweep each, and save how its best position changes with height
    (src/sweep.stet).
 4. **Merge** the saved results. A running total carries value across the borders, so a rectangle may
    span any number of strips (src/history.stet, src/peaks.stet).
+
+A quote halves the proposed sites again and again by where they are, and each half keeps only the
+sites within its reach (src/groups.stet). At a single spot, it runs the same sweep over those
+(src/covering.stet). In a small, crowded area, it adds up every position once for all the proposed
+sites there (src/chart.stet).
 
 With ten million sites and the default memory, a load took 6 s. One placement took 2 to 8 s where
 the sites were in towns, and 14 to 20 s where they were spread evenly, which leaves the grid little
@@ -95,8 +142,22 @@ The proofs start at the sites that `Query.run` takes from the store's file, and 
 placements. That it takes every stored site is only tested. They don't show that a search finishes,
 or that it never fails or panics.
 
+**Proved of a quote** that finishes, with any memory and on the same condition:
+- Each proposed site that passes the filters has just one row, and there are no others.
+- A row's placement covers its site, and `total`, `sites` and `today` are just what it covers among
+  the sites that pass the filters. No placement that covers that site covers more, and of equal ones
+  it's the lowest and then the leftmost.
+- `--accept` loads the offer just if every row is within the limit. No load begins if a rectangle
+  that covers a row's site would hold more than the limit, among the sites that pass the filters.
+- A quote has no other way to save the store.
+
+The claims are on `Quote.run` and `Quote.accept` in src/quote.stet, and on `quote_offer` in
+src/main.stet. They start at the sites that are read as the book and as today's store, and stop at
+the rows before they're printed. That the book is the very store that a load leaves is only tested,
+though one function makes both, under one lock.
+
 **Also proved:** no command applies a filter until its kinds have passed the check for unknown
-kinds. That the check finds just those that the store lacks is only tested.
+kinds. That the check finds just the unknown ones is only tested.
 
 **Checked on every search,** which panics before it prints any of the report if a check fails:
 - The sites within each placement are added up afresh from the store, and have to give its total.
@@ -106,12 +167,17 @@ kinds. That the check finds just those that the store lacks is only tested.
 
 **Only tested:**
 - That scratch files and the store read back what was written, and that damage to them is reported.
-- Reading the options and the CSV, replacing and removing sites by id, and writing the report's text.
-  Whole reports are compared with independent references on small generated maps, on a thin map of
-  300,000 sites, and on 80,000 that are spread both ways: in towns, with a far outlier, and evenly.
+- Reading the options and the CSV, replacing and removing sites by id, and writing the report's
+  text. Whole reports are compared with independent references on small generated maps, on a thin
+  map of 300,000 sites, and on 80,000 that are spread both ways: in towns, with a far outlier, and
+  evenly.
+- A quote's text, the order of its rows, `room` and its exit code. Whole quotes, and the stores that
+  they leave, are compared with a model on small generated maps. Some rows are compared with an
+  independent reference, for an offer of 2,000 sites and for 1,000 against 5,000,000.
+- That of two offers that each fit but together don't, only one is accepted.
 - That each line after the header that isn't blank gives one site, if a load without `--multiline`
   succeeds.
-- That a kind is refused just if no stored site has it.
+- That a kind is refused just if no stored site has it, nor for a quote any proposed one.
 - That each command stays within `--memory` plus 4 MB, measured from 64K to 64M on 400,000 sites.
   That's also measured on the longest rows that a load accepts, and on broken input whose rows run
   together. That test needs GNU time, and the build that `stet test --thorough --scripts` makes.
