@@ -99,9 +99,9 @@ unit or less memory can each cost a lot. Against 5,000,000 stored sites:
 ## How it works
 
 1. **Filter** the store's one checksummed file (src/query.stet, src/site_file.stet).
-2. **Bound** each region of a coarse grid by the value that a rectangle could reach from it.
-Sweeping the most promising region gives a total to beat, and regions below that are dismissed
-(src/grid.stet, src/search.stet).
+2. **Bound** each region of a coarse grid by the value that a rectangle could reach from it. Sweeping
+   the most promising region gives a total to beat, and regions below that are dismissed
+   (src/grid.stet, src/search.stet).
 3. **Divide** the rest into strips, sweep each, and save how its best position changes with height
    (src/sweep.stet).
 4. **Merge** the saved results. A running total carries value across the borders, so a rectangle may
