@@ -1,11 +1,17 @@
 # Notes
 
 ## Open questions
-None. The owner has settled each one that was asked, and the answers are among the rules below.
+**Under `worst --cap`, which value should the row of a site that's worth more than the cap show?**
+The ticket says that `total` is capped, that sites keep their full values and that the report keeps
+its form. But rows at full value wouldn't add up to a capped total, as SPEC.md and rule 3 say they
+must, and the ticket doesn't lift that rule. So for now **such a row shows the cap,** and the full
+value stays in the store and in `list`. To show full values there, rule 3 and SPEC.md would have to
+say that the rows add up only once each is capped.
 
 ## Rules that must always hold
 1. No upright rectangle of my size covers more value than the first placement, wherever the strips'
-   borders fall. The same goes for each further placement, among the sites left over.
+   borders fall. The same goes for each further placement, among the sites left over. With `--cap`,
+   that's the capped value, where each site counts for its value or the cap, whichever is less.
 2. A region is dismissed only if nothing in it could beat the best total found.
 3. The sites listed under a placement are all those left over inside it, and they add up to its
    total.
@@ -22,6 +28,7 @@ None. The owner has settled each one that was asked, and the answers are among t
     the memory.
 11. `quote` changes the store only by `--accept`, and only if every row is within the limit in the
     very store that results, whatever else runs at once.
+12. A cap never changes the store.
 
 ## Other rules
 - A site on the rectangle's edge is inside it, on all four edges.
@@ -30,7 +37,8 @@ None. The owner has settled each one that was asked, and the answers are among t
 - A further placement may overlap an earlier one, but only counts the sites that are left over.
 - No value is negative, and a row with one is refused. The grid's bounds rely on that.
 - A row may be as long as a sixteenth of `--memory` (so 4M by default), or 128K if that's more.
-- Sites are printed just as they're stored, with no id or kind escaped for a spreadsheet.
+- Sites are printed just as they're stored, with no id or kind escaped for a spreadsheet. The one
+  exception is that `worst --cap` lists a site at the value that it counts for.
 - Of equally bad placements, the lowest wins, and then the leftmost. So it has a site on its top
   edge and one on its right edge, in a quote too. A region that could only tie is kept, to keep that
   so.
@@ -38,7 +46,8 @@ None. The owner has settled each one that was asked, and the answers are among t
   prints "no placement covers any value" and exits with 0.
 - A site worth 0 is listed under the first placement that covers it, but causes none in `worst`.
   In a quote it gets its row like any other.
-- A width or a height may be 0. Several sites may share a spot.
+- A width or a height may be 0. Several sites may share a spot, and a cap is for each of them.
+- A cap is a whole number from 0 to 2^63 - 1. With 0, no placement covers any value.
 - So that sums fit in 64 bits, coordinates are within ±10^18, sizes are at most 2 × 10^18, and a
   store's values add up to at most 2^63 - 1. So do a quote's book's, before any filter.
 - The CSV's columns are found by name, in any order and any case. `kind` is optional, and unknown
