@@ -1,5 +1,12 @@
 // What the search has to find, in the words that its claims use. None of this is built.
-import ./geometry { Placement, Point, Shape }
+import ./geometry { Placement, Point, Shape, Value }
+
+// Each point counts for its value or the cap, whichever is less.
+pub spec fn capped(points: [Point], cap: Value?) -> [Point] {
+  points.map(point => {
+    if cap is some(most) and most < point.value { Point { ..point, value: most } } else { point }
+  })
+}
 
 pub spec fn covers(shape: Shape, right: Int, top: Int, point: Point) -> Bool {
   right - shape.width <= point.x <= right and top - shape.height <= point.y <= top

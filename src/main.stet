@@ -49,6 +49,7 @@ Load is cli.Cli
 data Worst {
   width: Length,                    // the rectangle's size along x
   height: Length,                   // and along y
+  cap: Value?,                      // count and list each site at no more than this value
   placements: budget.Positive = 1,  // how many to find, each among the sites left over
   summary: Bool,                    // leave out the lists of sites
   explain: Bool,                    // say on standard error how much the grid ruled out
@@ -129,6 +130,7 @@ fn worst(folder: Path, scratch: Scratch, options: Worst, filter: Filter) {
   answer = Query {
     filter,
     shape: Shape { width: options.width, height: options.height },
+    cap: options.cap,
     placements: options.placements,
     lists_sites: not options.summary,
   }.run(sites, scratch)

@@ -1,7 +1,7 @@
 // Runs a search over the stored sites, and lists the sites within each placement that it finds.
-import ./coverage { is_right_answer }
+import ./coverage { capped, is_right_answer }
 import ./filter { Filter, points_passing }
-import ./geometry { Shape }
+import ./geometry { Point, Shape, Value }
 import ./search { Finding, Search, placements_in }
 import ./site { Site }
 import ./site_csv
@@ -9,7 +9,7 @@ import ./site_file { SiteFile }
 import ./sorter { Sortable, Sorter }
 import ./spool { Record, Scratch, Spool, reads_back }
 
-pub data Query { filter: Filter, shape: Shape, placements: Int, lists_sites: Bool }
+pub data Query { filter: Filter, shape: Shape, cap: Value?, placements: Int, lists_sites: Bool }
 
 pub type Answer {
   pub readonly findings: List<Finding>,
@@ -18,7 +18,7 @@ pub type Answer {
   stored: ProofOnly<List<Site>>,  // All the sites that the search read from the store.
 }
 
-// A site, and the index of the placement that takes it.
+// A site at the value that it counts for, and the index of the placement that takes it.
 data Listed { placement: Int, site: Site }
 
 Listed is Record {
@@ -42,21 +42,27 @@ fn note_site(edit stored: ProofOnly<List<Site>>, site: Site) {
   stored = proof_only(stored + [site])
 }
 
+// What a site adds to a total. The filter goes by its full value.
+fn Query.counted_value(self, site: Site) -> Value { min(site.value, @cap else site.value) }
+
 // Reads the store twice: once for the search, and once to list the sites.
 pub fn Query.run(self, sites: SiteFile, scratch: Scratch) -> Answer {
   // The placements are the true maxima among the stored sites that pass the filter, for any budget.
   claim if succeeds and reads_back() {
-    points = points_passing(@filter, result.stored)
+    points = capped(points_passing(@filter, result.stored), @cap)
     is_right_answer(placements_in(result.findings), points, @shape, @placements)
   }
 
   var search = Search(scratch, @shape)
   var stored: ProofOnly<List<Site>> = proof_only([])
   sites.each(site => {
-    invariant search.shape == @shape and search.added == points_passing(@filter, stored)
+    invariant search.shape == @shape
+      and search.added == capped(points_passing(@filter, stored), @cap)
 
     note_site(edit stored, site)
-    if @filter.admits(site) { search.add(site.point()) }
+    if @filter.admits(site) {
+      search.add(Point { ..site.point(), value: @counted_value(site) })
+    }
   })
 
   findings = search.run(@placements)
@@ -66,9 +72,14 @@ pub fn Query.run(self, sites: SiteFile, scratch: Scratch) -> Answer {
   sites.each(site => {
     if not @filter.admits(site) { return }
     placement = placement_of(site, findings) else return
+    value = @counted_value(site)
     site_counts[placement] += 1
-    totals[placement] += site.value
-    if @lists_sites { listing.push(Listed { placement, site }) }
+    totals[placement] += value
+
+    // The rows have to add up to the total, so they're capped too.
+    if @lists_sites {
+      listing.push(Listed { placement, site: Site { ..site, value } })
+    }
   })
 
   if totals != findings.map(found => found.placement.total) {
