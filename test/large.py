@@ -50,4 +50,15 @@ for width, height in [(0, 0), (150, 19), (9_000, 7)]:
     for options in (["--memory", "64K", "--scratch", "scratch"], ["--memory", "2M"], []):
         assert crowded(*query, *options).stdout == expected, (width, height, options)
 
+# A cap gives the report for the edited values. With a cap of 1, many positions tie.
+for cap in [1, 3 * 10**8]:
+    edited = [(name, x, y, min(value, cap)) for name, x, y, value in sites]
+    expected = expected_report(
+        edited, 150, 7, PLACEMENTS, lambda left_over: best_corner(left_over, 150, 7)
+    )
+    query = ["worst", "--width", 150, "--height", 7, "--cap", cap, "-n", PLACEMENTS]
+    for memory in ["64K", "2M", "64M"]:
+        assert crowded(*query, "--memory", memory).stdout == expected, (cap, memory)
+
+assert crowded("list").stdout == as_csv(sorted(sites))
 assert os.listdir("db") == ["sites"] and os.listdir("scratch") == []
