@@ -125,6 +125,10 @@ fn list(folder: Path, filter: Filter) {
 }
 
 fn worst(folder: Path, scratch: Scratch, options: Worst, filter: Filter) {
+  // It searches with the cap that was given, and never saves the store.
+  claim before Query.run(request, _, _) { request.cap == options.cap }
+  claim never uses site_file.save
+
   sites = store.open(folder)
   store.refuse_unknown_kinds(sites, filter.kinds)
   answer = Query {

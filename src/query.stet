@@ -1,5 +1,5 @@
 // Runs a search over the stored sites, and lists the sites within each placement that it finds.
-import ./coverage { capped, is_right_answer }
+import ./coverage { capped, covers, is_right_answer }
 import ./filter { Filter, points_passing }
 import ./geometry { Point, Shape, Value }
 import ./search { Finding, Search, placements_in }
@@ -45,12 +45,30 @@ fn note_site(edit stored: ProofOnly<List<Site>>, site: Site) {
 // What a site adds to a total. The filter goes by its full value.
 fn Query.counted_value(self, site: Site) -> Value { min(site.value, @cap else site.value) }
 
+// What the insurer would be left to pay, if all the sites were lost in the rectangle at this
+// corner.
+spec fn Query.loss_at(self, sites: [Site], right: Int, top: Int) -> Int {
+  sites.sum(site => {
+    is_lost = @filter.is_passed_by(site) and covers(@shape, right, top, site.point())
+    reinsured = if @cap is some(most) { max(site.value - most, 0) } else { 0 }
+    if is_lost { site.value - reinsured } else { 0 }
+  })
+}
+
 // Reads the store twice: once for the search, and once to list the sites.
 pub fn Query.run(self, sites: SiteFile, scratch: Scratch) -> Answer {
   // The placements are the true maxima among the stored sites that pass the filter, for any budget.
   claim if succeeds and reads_back() {
     points = capped(points_passing(@filter, result.stored), @cap)
     is_right_answer(placements_in(result.findings), points, @shape, @placements)
+  }
+
+  // No rectangle could cost more than the first total, or cost anything if there's no placement.
+  claim if succeeds and reads_back() and @placements >= 1 {
+    highest = result.findings.first()?.placement.total else 0
+    every right: Int {
+      every top: Int { @loss_at(result.stored, right, top) <= highest }
+    }
   }
 
   var search = Search(scratch, @shape)
