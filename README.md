@@ -36,7 +36,7 @@ The last command prints:
 | `load FILE` | Adds the sites in a CSV file, or `-` for standard input. A site replaces any stored one with its id. |
 | `remove ID...` | Removes sites. |
 | `list` | Prints the sites as CSV, sorted by id. |
-| `worst --width W --height H` | Finds the worst placement. `-n N` asks for N placements, `--summary` leaves out their sites, and `--explain` says how much the grid ruled out. |
+| `worst --width W --height H` | Finds the worst placement. `-n N` asks for N placements, `--summary` leaves out their sites, `--cap C` counts each site for at most C, and `--explain` says how much the grid ruled out. |
 | `quote FILE --width W --height H` | Finds the worst placement that would cover each site in FILE. `--limit L` checks their totals, and `--accept` then loads FILE if none is over. |
 
 - Coordinates and sizes are whole numbers in one unit, such as metres. Values are whole currency
@@ -56,6 +56,28 @@ The last command prints:
 - It exits with 1 if the data or a kind is refused or there's no store, 2 for a wrong option or a
   file that can't be read or written, 3 for a damaged file, and 4 for an offer that's over the
   limit. 101 means a panic, or that a change was made and its message or report couldn't be printed.
+
+## Capping what each site counts for
+
+If reinsurers pay whatever one site loses above a fixed amount, give that amount as `--cap`:
+
+    tmp/crowded tmp/db worst --width 10 --height 10 --cap 250
+
+With the store above, that prints:
+
+    placement 1: total 550, sites 3, x 10 to 20, y 4 to 14
+    id,x,y,value,kind
+    bakery,10,10,250,shop
+    cottage,12,14,200,home
+    mill,20,10,100,shop
+
+- Each site counts for its value or the cap, whichever is less, even where several share a spot.
+  Placements are chosen by those totals. The cap is a whole number from 0 to 2^63 - 1.
+- **A site that's worth more than the cap is listed at the cap,** as the bakery is here, so that the
+  rows add up to the total. Don't load those rows back. The store keeps the full values, and `list`
+  prints them.
+- `--min-value` and `--max-value` go by a site's full value.
+- Only `worst` takes a cap. It takes about as long as it would on a store of the capped values.
 
 ## Quoting an offer
 
@@ -127,9 +149,11 @@ in a scratch file or its buffer reads back as it was written:
 - The same goes for each further placement, among the sites that no earlier one covers. There are
   fewer than you asked for only if no value is left over.
 - The filters pass just the sites that meet all their limits.
+- With a cap, all of that holds for the capped values, while the filters go by the full ones. So
+  among those sites, no rectangle could cost you more than the first placement's total.
 
-The claim is on `Query.run` in src/query.stet, and src/coverage.stet defines its terms. It rests on
-these, which are proved on the same condition:
+The claims are on `Query.run` in src/query.stet, and src/coverage.stet defines their terms. They
+rest on these, which are proved on the same condition:
 - Some real placement reaches the total to beat. One that matches or beats it is never dismissed,
   and keeps all the value that it covers.
 - Sorting puts the records in order, and loses and repeats none.
@@ -157,10 +181,13 @@ the rows before they're printed. That the book is the very store that a load lea
 though one function makes both, under one lock.
 
 **Also proved:** no command applies a filter until its kinds have passed the check for unknown
-kinds. That the check finds just the unknown ones is only tested.
+kinds. That the check finds just the unknown ones is only tested. And `worst` searches with the cap
+in its options, and never calls the function that saves the store. That the store's file stays the
+same, byte for byte, is only tested.
 
 **Checked on every search,** which panics before it prints any of the report if a check fails:
-- The sites within each placement are added up afresh from the store, and have to give its total.
+- The sites within each placement are added up afresh from the store, each up to any cap, and have
+  to give its total.
 - Unless `--summary` leaves them out, the rows are read back after they're sorted and spilled. Each
   has to be under the first placement that covers it, once and in order of id. Together they have
   to give the total and the number of sites in their heading.
@@ -170,7 +197,7 @@ kinds. That the check finds just the unknown ones is only tested.
 - Reading the options and the CSV, replacing and removing sites by id, and writing the report's
   text. Whole reports are compared with independent references on small generated maps, on a thin
   map of 300,000 sites, and on 80,000 that are spread both ways: in towns, with a far outlier, and
-  evenly.
+  evenly. Reports with a cap are compared on the small maps and the thin one.
 - A quote's text, the order of its rows, `room` and its exit code. Whole quotes, and the stores that
   they leave, are compared with a model on small generated maps. Some rows are compared with an
   independent reference, for an offer of 2,000 sites and for 1,000 against 5,000,000.
