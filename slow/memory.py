@@ -1,11 +1,16 @@
 #!/usr/bin/env python3
-"""Measures the most memory that each command holds, and compares that with --memory."""
+"""Measures the most memory that each command holds, and compares that with --memory.
+
+It takes over a minute, so the gate doesn't run it. Run it in an empty folder, with the full path of
+the built program in PROGRAM.
+"""
 import os
 import random
 import shutil
 import subprocess
 import sys
 
+sys.path.append(os.path.join(os.path.dirname(__file__), "..", "test"))
 from common import HEADER, command
 
 MEGABYTE = 1024  # Sizes are in kilobytes.
@@ -13,9 +18,7 @@ OVERHEAD = 4 * MEGABYTE  # The README's "few megabytes", which include the progr
 
 # A child of this script would start with the script's own peak, so a small program has to ask.
 if not shutil.which("time") or subprocess.run(["time", "-f%M", "-opeak", "true"]).returncode != 0:
-    with open(os.environ["SKIP_FILE"], "w") as reason:
-        reason.write("it needs GNU time")
-    sys.exit()
+    sys.exit("it needs GNU time")
 
 
 def peak_of(arguments, memory, refused_line=None):
