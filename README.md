@@ -141,56 +141,47 @@ load sites in batches.
 
 ## What's proved, and what isn't
 
-**Proved,** for every search that finishes, with any sites and any memory, provided that each record
-in a scratch file or its buffer reads back as it was written:
-- The first placement's total is the true maximum among the sites that were read from the store and
-  pass the filters. It's just what that rectangle covers, and no position covers more. Of equal
-  placements, it's the lowest and then the leftmost, so the memory can't change which one you get.
+The proofs hold for any sites and any memory, within these limits:
+- They start at the sites that were read, and stop before the answer is printed. Reading your
+  options and files, taking every site from the store, saving it and printing are only tested.
+- They assume that whatever is set aside in a scratch file, or its buffer, reads back unchanged.
+- They don't show that a command finishes, or that it never fails or panics.
+
+**Proved of the filters:**
+- A site passes just if it meets all their limits. The totals below count only the sites that pass.
+- No filter is used until its kinds have been checked. That the check refuses just the unknown kinds
+  is only tested.
+
+**Proved of `worst`:**
+- The first placement's total is just what it covers, and no rectangle of that size covers more,
+  even across the strips' borders. Of equal placements, it's the lowest and then the leftmost, so
+  the memory can't change which one you get.
 - The same goes for each further placement, among the sites that no earlier one covers. There are
   fewer than you asked for only if no value is left over.
-- The filters pass just the sites that meet all their limits.
-- With a cap, all of that holds for the capped values, while the filters go by the full ones. So
-  among those sites, no rectangle could cost you more than the first placement's total.
+- The grid never dismisses a region that could match or beat the best total found.
+- With a cap, all of that holds for the capped values, while the filters go by the full ones.
+- It never saves the store, with or without a cap. That the store's file stays the same, byte for
+  byte, is only tested.
 
-The claims are on `Query.run` in src/query.stet, and src/coverage.stet defines their terms. They
-rest on these, which are proved on the same condition:
-- Some real placement reaches the total to beat. One that matches or beats it is never dismissed,
-  and keeps all the value that it covers.
-- Sorting puts the records in order, and loses and repeats none.
-- A site's value starts to count at one x and stops at another. Each such step falls in exactly one
-  strip, unless it's beyond the last column.
-- The running total at a column is the value that the rectangle covers there, at every height and
-  across the strips' borders.
+The main claims are on `Query.run` in src/query.stet, and src/coverage.stet defines their terms.
 
-The proofs start at the sites that `Query.run` takes from the store's file, and stop at the list of
-placements. That it takes every stored site is only tested. They don't show that a search finishes,
-or that it never fails or panics.
+**Proved of `quote`:**
+- Each proposed site that passes the filters has just one row, and there are no other rows.
+- A row's placement covers its site, and `total`, `sites` and `today` are just what it covers. No
+  placement that covers that site covers more. Of equal ones, it's the lowest and then the leftmost.
+- It saves the store only with `--accept`, and only if every row is within the limit. Then no
+  rectangle that covers a row's site holds more than the limit in the book. **That promises nothing
+  about sites that fail the filters,** which are loaded too.
 
-**Proved of a quote** that finishes, with any memory and on the same condition:
-- Each proposed site that passes the filters has just one row, and there are no others.
-- A row's placement covers its site, and `total`, `sites` and `today` are just what it covers among
-  the sites that pass the filters. No placement that covers that site covers more, and of equal ones
-  it's the lowest and then the leftmost.
-- `--accept` loads the offer just if every row is within the limit. No load begins if a rectangle
-  that covers a row's site would hold more than the limit, among the sites that pass the filters.
-- A quote has no other way to save the store.
+It's only tested that an offer within the limit does end up in the store, and that the book is the
+very store that results. The claims are on `Quote.run` and `Quote.accept` in src/quote.stet, and on
+`quote_offer` in src/main.stet.
 
-The claims are on `Quote.run` and `Quote.accept` in src/quote.stet, and on `quote_offer` in
-src/main.stet. They start at the sites that are read as the book and as today's store, and stop at
-the rows before they're printed. That the book is the very store that a load leaves is only tested,
-though one function makes both, under one lock.
-
-**Also proved:** no command applies a filter until its kinds have passed the check for unknown
-kinds. That the check finds just the unknown ones is only tested. And `worst` searches with the cap
-in its options, and never calls the function that saves the store. That the store's file stays the
-same, byte for byte, is only tested.
-
-**Checked on every search,** which panics before it prints any of the report if a check fails:
+**Checked on every run of `worst`,** which panics before it prints its report if a check fails:
 - The sites within each placement are added up afresh from the store, each up to any cap, and have
   to give its total.
-- Unless `--summary` leaves them out, the rows are read back after they're sorted and spilled. Each
-  has to be under the first placement that covers it, once and in order of id. Together they have
-  to give the total and the number of sites in their heading.
+- Each row that's about to be printed has to be under the first placement that covers it, once and
+  in order of id. A placement's rows have to give the total and the number of sites in its heading.
 
 **Only tested:**
 - That scratch files and the store read back what was written, and that damage to them is reported.
