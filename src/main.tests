@@ -3,7 +3,9 @@ import server/scenarios {
   CommandResult, check_all_or_nothing, check_concurrent, read_file_bytes, run_command, write_file,
 }
 
+import file_details
 import shlex
+import sim
 import ./geometry { Placement, Point }
 import ./model { SmallPoint, SmallShape }
 
@@ -780,5 +782,25 @@ test "of two offers that each fit but together don't, only one is accepted" with
       expect run_command(accept, input: first).exit_code == 0
       expect run_command(accept, input: second).exit_code == 4
     }
+  })
+}
+
+test "an accepted offer doesn't overwrite next year's store when a link moves on" with scenarios {
+  operation = each(1..=60)
+  with_town(() => {
+    expect run_command("next load -", input: portfolio).exit_code == 0
+    file_details.make_symlink("db", "current")
+    (_, moved) = sim.pause_at_file_operation(
+      operation,
+      1m,
+      () => run_command("current quote changes.csv --width 1 --height 1 --limit 9000 --accept"),
+      _ => {
+        io.remove("current")
+        file_details.make_symlink("next", "current")
+      },
+    )
+
+    if operation == 60 { expect moved is none }  // So no operation was left out.
+    expect run_command("next list").stdout.starts_with(portfolio)
   })
 }
