@@ -3,6 +3,7 @@ import server/scenarios {
   CommandResult, check_all_or_nothing, check_concurrent, read_file_bytes, run_command, write_file,
 }
 
+import file_changes
 import file_details
 import shlex
 import sim
@@ -802,5 +803,97 @@ test "an accepted offer doesn't overwrite next year's store when a link moves on
 
     if operation == 60 { expect moved is none }  // So no operation was left out.
     expect run_command("next list").stdout.starts_with(portfolio)
+  })
+}
+
+// What a person can do to the store that `current` leads to, without waiting for a turn.
+table Replacement | keeps_folder: Bool {
+  moved_link      | false
+  moved_folder    | false
+  removed_folder  | false
+  moved_backup    | true
+  copied_backup   | true
+}
+
+const backup = "id,x,y,value,kind\nmanor,1,1,1,home\nmill,2,2,2,shop\nonly_here,3,3,3,\n"
+
+// Puts the store `other` in the place of `db`. Returns where the old one is now, if it's anywhere.
+fn Replacement.make(self) -> Text? {
+  match self {
+    :moved_link => {
+      io.remove("current")
+      file_details.make_symlink("other", "current")
+      return "db"
+    }
+    :moved_folder => {
+      io.rename("db", "old")
+      io.rename("other", "db")
+      return "old"
+    }
+    :removed_folder => {
+      io.remove_tree("db")
+      io.rename("other", "db")
+    }
+    :moved_backup => io.rename("other/sites", "db/sites")
+    :copied_backup => file_changes.create("db/sites").add(io.read("other/sites"))
+  }
+
+  none
+}
+
+// Starts again with these sites in `db`, which `current` leads to, and the backup in `other`.
+fn reset_stores(sites: Str?) {
+  io.remove("current")
+  for folder in ["db", "other", "old"] { io.remove_tree("./{folder}") }
+  io.make_folders("db")
+  file_details.make_symlink("db", "current")
+  if sites is some(rows) { expect run_command("db load -", input: rows).exit_code == 0 }
+  expect run_command("other load -", input: backup).exit_code == 0
+}
+
+// What a command gives, and then what `list` gives, if nothing interferes.
+fn undisturbed(command: Str, sites: Str?) -> (CommandResult, CommandResult) {
+  reset_stores(sites)
+  (run_command(command), run_command("current list"))
+}
+
+test "whenever a store is replaced, a change goes into the one that it read, or into none"
+    with scenarios {
+  (change, sites) = each(Change.all.map(change => (change, some(town))) + [(Change.load, none)])
+  command = "current" + change.arguments.trim_prefix("db")
+  replacement = each(Replacement.all)
+  refused = failed(2, "the store was replaced while this command ran, so nothing was changed")
+  with_town(() => {
+    (_, old_as_it_was) = undisturbed("current list", sites)
+    (as_if_first, old_changed) = undisturbed(command, sites)
+    (as_if_last, new_changed) = undisturbed(command, backup)
+    var unnoticed = 0
+    for operation in 1..Int.max_value() {
+      reset_stores(sites)
+      (result, some(old_place)) = sim.pause_at_file_operation(
+        operation,
+        1m,
+        () => run_command(command),
+        _ => replacement.make(),
+      ) else break
+
+      now = run_command("current list")
+      if old_place is some(folder) {
+        is_changed = result != refused and now != new_changed
+        expect run_command("{folder} list") == if is_changed { old_changed } else { old_as_it_was }
+      }
+
+      if now == printed(backup) {
+        expect result == refused or result == as_if_first
+      } else if now == new_changed {
+        expect result == as_if_last
+      } else {
+        // A file can't be checked and renamed over in one step, so that leaves an instant.
+        expect replacement.keeps_folder and now == old_changed and result == as_if_first
+        unnoticed += 1
+      }
+    }
+
+    expect unnoticed <= 3  // That's how many file operations the library's rename takes.
   })
 }
