@@ -29,6 +29,8 @@ say that the rows add up only once each is capped.
 11. `quote` changes the store only by `--accept`, and only if every row is within the limit in the
     very store that results, whatever else runs at once.
 12. A cap never changes the store.
+13. A change never overwrites a store other than the one that it read, but for the instant that
+    README.md warns of.
 
 ## Other rules
 - A site on the rectangle's edge is inside it, on all four edges.
@@ -68,6 +70,8 @@ say that the rows add up only once each is capped.
   flag, such as `--multiline`, changes nothing.
 - Changes wait their turn. A search doesn't wait, and sees the store as it was when it began. If
   another program overwrites the store's file meanwhile, the search reports it as damaged.
+- A change whose store is moved, removed or replaced by hand is refused, even if the store that it
+  read is still somewhere. One that's only waiting for its turn goes on with the new store.
 - A quote sees the store as it is once the offer has been read. With `--accept` it's a change, and
   keeps its turn from before it looks at the store until the offer is loaded or turned down. It
   doesn't keep it while it reads the offer or prints the report.

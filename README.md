@@ -53,9 +53,14 @@ The last command prints:
 - `--memory SIZE` (64M by default) is roughly how much to work in, on top of a few megabytes. The
   rest spills into the store's folder, or into `--scratch FOLDER`. A row of the CSV has to fit in a
   sixteenth of it, or in 128K.
-- It exits with 1 if the data or a kind is refused or there's no store, 2 for a wrong option or a
-  file that can't be read or written, 3 for a damaged file, and 4 for an offer that's over the
-  limit. 101 means a panic, or that a change was made and its message or report couldn't be printed.
+- If you move a link to the store, start the store afresh or restore a backup during a change, the
+  change is refused, and says that the store was replaced. **One instant remains,** between its last
+  check and the rename that saves it. A `sites` file that you move or copy into the store's folder
+  just then is lost. To rule that out, take a turn: `flock STORE mv backup/sites STORE/sites`.
+- It exits with 1 if the data or a kind is refused or there's no store, 2 for a wrong option, a file
+  that can't be read or written or a store that was replaced, 3 for a damaged file, and 4 for an
+  offer that's over the limit. 101 means a panic, or that a change was made and its message or
+  report couldn't be printed.
 
 ## Capping what each site counts for
 
@@ -204,3 +209,5 @@ very store that results. The claims are on `Quote.run` and `Quote.accept` in src
 - That the grid dismisses anything.
 - That a change is all or nothing under kills, power cuts, a failing disk and other commands running
   at once.
+- That a change goes into the store that it read or into none, if that's replaced by hand in any of
+  five ways, before any one of its file operations.

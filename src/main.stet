@@ -14,6 +14,7 @@ import ./site_file
 import ./sorter { Sorter }
 import ./spool { Scratch }
 import ./store
+import ./turn { Turn }
 
 // Only a real read bears on `reads_back`, which is the condition of the claims about a search.
 claim never uses spool.note_read except [spool.Reader.next]
@@ -110,7 +111,8 @@ fn read_batch(take input: io.Reader, scratch: Scratch, options: Load) -> store.B
 fn load(folder: Path, scratch: Scratch, input_path: Path?, options: Load) {
   input = io.reader_or_stdin(input_path)
   io.make_folders(folder)
-  loaded = store.load(folder, read_batch(input, scratch, options))
+  batch = read_batch(input, scratch, options)
+  loaded = store.load(Turn(folder), batch)
   Console.print("{loaded}")
 }
 
@@ -127,7 +129,7 @@ fn list(folder: Path, filter: Filter) {
 fn worst(folder: Path, scratch: Scratch, options: Worst, filter: Filter) {
   // It searches with the cap that was given, and never saves the store.
   claim before Query.run(request, _, _) { request.cap == options.cap }
-  claim never uses site_file.save
+  claim never uses Turn.save
 
   sites = store.open(folder)
   store.refuse_unknown_kinds(sites, filter.kinds)
@@ -160,8 +162,8 @@ fn quote_offer(
   filter: Filter,
 ) {
   // It only saves the store by way of `accept`, with the limit that was given.
-  claim never uses site_file.save except [store.Turn.load]
-  claim never uses store.Turn.load except [Quote.accept]
+  claim never uses Turn.save except [store.load]
+  claim never uses store.load except [Quote.accept]
   claim before Quote.accept(_, _, _, limit, _) { terms.accept and terms.limit == limit }
 
   input = io.reader_or_stdin(input_path)
@@ -207,7 +209,7 @@ fn main() -> u8 {
   run(options) catch failure {
     exit_code: u8 = match failure {
       site_csv.BadInput(_) | store.Refusal(_) | site_file.TooMuchValue(_) => 1
-      io.Error(_) => 2
+      io.Error(_) | turn.Replaced(_) => 2
       blocks.Damaged(_) => 3
       OverLimit(_) => 4
       ReportLost(_) => 101

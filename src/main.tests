@@ -7,6 +7,7 @@ import file_changes
 import file_details
 import shlex
 import sim
+import tasks
 import ./geometry { Placement, Point }
 import ./model { SmallPoint, SmallShape }
 
@@ -895,5 +896,42 @@ test "whenever a store is replaced, a change goes into the one that it read, or 
     }
 
     expect unnoticed <= 3  // That's how many file operations the library's rename takes.
+  })
+}
+
+test "a change that's waiting for its turn goes on with a store that was put there meanwhile"
+    with scenarios {
+  with_town(() => {
+    reset_stores(town)
+    var lock: io.Lock? = io.lock("db/")
+    (_, result) = tasks.all(
+      () => {
+        scenarios.wait(1s)
+        _ = Replacement.moved_link.make()
+        lock = none
+      },
+      () => run_command("current remove mill"),
+    )
+
+    expect result == printed("removed 1\n")
+    expect run_command("db list") == printed(town)
+    expect run_command("other list") == printed(backup.replace("mill,2,2,2,shop\n", ""))
+  })
+}
+
+test "a store's file may be a link to another in its folder" with scenarios {
+  with_town(() => {
+    io.make_folders("db/years")
+    io.rename("db/sites", "db/years/2026")
+    file_details.make_symlink("years/2026", "db/sites")
+    check_all_or_nothing("db remove mill", reads: ["db list"])
+    expect file_details.link_target("db/sites") == "years/2026".bytes
+  })
+}
+
+test "a change works on a disk that can't sync folders" with scenarios {
+  with_town(() => {
+    scenarios.main_host().edit_disk(disk => { disk.can_sync_folders = false })
+    expect run_command("db remove mill") == printed("removed 1\n")
   })
 }

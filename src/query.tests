@@ -5,6 +5,7 @@ import ./blocks
 import ./budget { Budget }
 import ./samples { spool_of }
 import ./site_file
+import ./turn { Turn }
 
 with Fs, Disk, FileInfo, FileControl = FakeDisk.new()
 
@@ -26,8 +27,8 @@ const right_rows: List<Listed> = [
 ]
 
 fn answer_with(rows: [Listed]) -> Answer {
-  site_file.save("sites", keep => for listed in right_rows { keep(listed.site) })
-  sites = site_file.open("sites") else panic("it was saved")
+  Turn(".").save(keep => for listed in right_rows { keep(listed.site) })
+  sites = site_file.open(".") else panic("it was saved")
   shape = Shape { width: 2, height: 0 }
   filter = Filter { min_value: none, max_value: none, within: none }
   query = Query { filter, shape, cap: none, placements: 2, lists_sites: true }

@@ -7,7 +7,7 @@ import ./site { Site }
 import ./site_csv
 import ./site_file { SiteFile }
 import ./spool { Scratch, Spool, reads_back }
-import ./store { Batch, Loaded, Turn }
+import ./store { Batch, Loaded }
 
 pub data Quote { filter: Filter, shape: Shape }
 
@@ -109,7 +109,7 @@ pub fn Quote.accept(
   }
 
   // Whatever the rows say, nothing is loaded that would put too much in one rectangle.
-  claim before Turn.load(_, loading) {
+  claim before store.load(_, loading) {
     if reads_back() {
       any Quote.run(_, _, _, _) returned report {
         @is_safe(report.book, loading.sites.records, limit)
@@ -117,11 +117,12 @@ pub fn Quote.accept(
     }
   }
 
-  turn = Turn(folder)
-  report = @run(turn.sites, offer, scratch)
+  turn = store.wait_for_turn(folder)
+  sites = turn.sites else fail store.Refusal.no_store
+  report = turn.attempt(() => @run(sites, offer, scratch))
   if not report.is_within(limit) { return (report, none) }
   proof if reads_back() { rows_show_safety(self, report, offer.sites.records, limit) }
-  (report, turn.load(offer))
+  (report, store.load(turn, offer))
 }
 
 proof fn rows_show_safety(quote: Quote, report: Report, offered: [Site], limit: Value) {

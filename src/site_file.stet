@@ -8,8 +8,11 @@ import io
 import ./blocks { Damaged, Position }
 import ./site { Site }
 
+pub const file_name = "sites"
 const signature = "crowded sites 1\n"
 const first_block = Position { offset: signature.size }
+
+pub fn path_in(folder: Path) -> Path { "{folder}/{file_name}" }
 
 pub data TooMuchValue {}
 
@@ -19,25 +22,23 @@ pub TooMuchValue is Shown {
   }
 }
 
-// Replaces the file with the sites that `fill` passes on, unless anything fails. Their total has to
-// fit in an Int, so that no sum in a search can overflow.
-pub fn save<E>(
-  path: Path,
+// Gives `add` the bytes of a file with the sites that `fill` passes on. Their total has to fit in
+// an Int, so that no sum in a search can overflow.
+pub fn write<E>(
+  add: fn([u8]) fails io.Error,
   block_bytes: Int = 64 * 1024,
   fill: fn(fn(Site) fails TooMuchValue | io.Error) fails E | TooMuchValue | io.Error,
 ) {
-  io.save_with(path, add => {
-    var position = first_block, block = List<u8>(), total = 0
-    add(signature)
-    fill(site => {
-      total = total.checked_add(site.value) else fail TooMuchValue {}
-      if block.size >= block_bytes { write_block(edit position, edit block, add) }
-      bytes.encode_to(site, edit block)
-    })
-
-    if not block.is_empty() { write_block(edit position, edit block, add) }
-    add(position.header_for([]))
+  var position = first_block, block = List<u8>(), total = 0
+  add(signature)
+  fill(site => {
+    total = total.checked_add(site.value) else fail TooMuchValue {}
+    if block.size >= block_bytes { write_block(edit position, edit block, add) }
+    bytes.encode_to(site, edit block)
   })
+
+  if not block.is_empty() { write_block(edit position, edit block, add) }
+  add(position.header_for([]))
 }
 
 fn write_block(edit position: Position, edit block: List<u8>, add: fn([u8]) fails io.Error) {
@@ -50,12 +51,19 @@ fn write_block(edit position: Position, edit block: List<u8>, add: fn([u8]) fail
 // version being written over it, as when a backup is restored with cp.
 pub type SiteFile { file: io.File, end: Position }
 
-// Returns none if there's no such file.
-pub fn open(path: Path) -> SiteFile? {
-  file = io.open(path) catch io.Error { reason: :missing, .. } { return none }
+// Returns none if the folder has no such file.
+pub fn open(folder: Path) -> SiteFile? {
+  file = io.open(path_in(folder)) catch io.Error { reason: :missing, .. } { return none }
   start = file.read_exact(0, signature.size) else fail Damaged { file: file.name }
   if start != signature.bytes { fail Damaged { file: file.name } }
   SiteFile { end: Position.at_end_of(file), file }
+}
+
+// Whether the name leads to this very file, and nothing else has been copied over it.
+pub fn SiteFile.is_still_at(self, folder: io.Folder, name: Str) -> Bool {
+  seen = @file.stat()
+  end = Position.at_end_of(@file) catch Damaged(_) { return false }
+  end == @end and folder.stat(name) == seen
 }
 
 // Visits the sites in the order of their ids. It may visit some before it comes upon damage.

@@ -9,11 +9,13 @@ const three = [
 ]
 
 fn save_all(sites: [Site], block_bytes: Int) {
-  save("sites", block_bytes, keep => for each_site in sites { keep(each_site) })
+  io.save_with("sites", add => {
+    write(add, block_bytes, keep => for each_site in sites { keep(each_site) })
+  })
 }
 
 fn read_all() -> List<Site> {
-  file = open("sites") else panic("it was saved")
+  file = open(".") else panic("it was saved")
   var sites = List<Site>()
   file.each(each_site => sites.push(each_site))
   sites
@@ -24,7 +26,7 @@ test "sites read back as they were saved, if their total fits" (sites: List<Site
   for each_site in sites { total += i128(each_site.value) }
   if total > i128(Int.max_value()) {
     expect save_all(sites, Int(block) + 1) fails TooMuchValue {}
-    expect open("sites") is none
+    expect open(".") is none
   } else {
     save_all(sites, Int(block) + 1)
     expect read_all() == sites
@@ -67,7 +69,7 @@ test "a damaged size is noticed before any memory is set aside for it" {
 
 test "a file that's cut short after it was opened is noticed" {
   save_all(three, 1)
-  sites = open("sites") else panic("it was saved")
+  sites = open(".") else panic("it was saved")
   io.open_to_write("sites").resize(each(0..sites.end.offset))
   expect sites.verify() fails Damaged { .. }
 }
@@ -78,7 +80,7 @@ test "so is one that's overwritten in place by another of the same size" {
   save_all(revalued, 1)
   backup = copy Fs.files["sites"]
   save_all(three, 1)
-  sites = open("sites") else panic("it was saved")
+  sites = open(".") else panic("it was saved")
   io.open_to_write("sites").write_at(0, backup)
   expect sites.verify() fails Damaged { .. }
 }
@@ -97,7 +99,7 @@ test "an open file gives the sites that it had, or fails" (
   save_all(worth(other), Int(block) + 1)
   backup = copy Fs.files["sites"]
   save_all(worth(had), Int(block) + 1)
-  sites = open("sites") else panic("it was saved")
+  sites = open(".") else panic("it was saved")
 
   // The other version is copied over it, a byte at a time.
   for at, byte in backup {

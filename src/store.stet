@@ -6,6 +6,7 @@ import ./site { Site }
 import ./site_file { SiteFile, TooMuchValue }
 import ./sorter { Sorter }
 import ./spool { Spool }
+import ./turn { Turn }
 
 pub type Refusal = no_store | repeated_id(Text) | unknown_id(Text) | unknown_kind(Text)
 
@@ -21,15 +22,11 @@ pub Refusal is Shown {
   }
 }
 
-fn sites_path(folder: Path) -> Path { "{folder}/sites" }
-
 pub fn refuse_missing(folder: Path) {
-  if not io.exists(sites_path(folder)) { fail Refusal.no_store }
+  if not io.exists(site_file.path_in(folder)) { fail Refusal.no_store }
 }
 
-pub fn open(folder: Path) -> SiteFile {
-  site_file.open(sites_path(folder)) else fail Refusal.no_store
-}
+pub fn open(folder: Path) -> SiteFile { site_file.open(folder) else fail Refusal.no_store }
 
 data AllSeen {}
 
@@ -100,36 +97,26 @@ pub fn Batch.preview<E>(self, stored: SiteFile, visit: fn(Site) fails E) {
   })
 }
 
-// The folder has to exist, but needn't have a store yet.
-pub fn load(folder: Path, batch: Batch) -> Loaded {
-  _lock = io.lock("{folder}/")
-  save_merged(folder, site_file.open(sites_path(folder)), batch)
-}
-
-fn save_merged(folder: Path, stored: read SiteFile?, batch: Batch) -> Loaded {
+pub fn load(turn: Turn, batch: Batch) -> Loaded {
   var loaded = Loaded { added: 0, replaced: 0 }
-  site_file.save(sites_path(folder), keep => { loaded = batch.merge(stored, keep) })
+  turn.save(keep => { loaded = batch.merge(turn.sites, keep) })
   loaded
 }
 
-// A turn at changing a store that exists. No other command can change its sites until it's dropped.
-pub type Turn { folder: Path, lock: io.Lock, pub readonly sites: SiteFile }
-
-pub fn Turn.new(folder: Path) -> Turn {
-  lock = io.lock("{folder}/") catch io.Error { reason: :missing, .. } { fail Refusal.no_store }
-  Turn { folder, lock, sites: open(folder) }
+// For a change that needs a store, and mustn't make one.
+pub fn wait_for_turn(folder: Path) -> Turn {
+  Turn(folder) catch io.Error { reason: :missing, .. } { fail Refusal.no_store }
 }
-
-pub fn Turn.load(take self, batch: Batch) -> Loaded { save_merged(@folder, @sites, batch) }
 
 // Removes all of these sites, or none of them if one isn't there. Returns how many that was.
 pub fn remove(folder: Path, ids: [Text]) -> Int {
-  turn = Turn(folder)
+  turn = wait_for_turn(folder)
+  sites = turn.sites else fail Refusal.no_store
 
   var unseen = Set.of(ids)
   count = unseen.size
-  site_file.save(sites_path(folder), keep => {
-    turn.sites.each(current => {
+  turn.save(keep => {
+    sites.each(current => {
       if unseen.has(current.id) { _ = unseen.swap_remove(current.id) } else { keep(current) }
     })
 

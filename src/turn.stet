@@ -1,0 +1,88 @@
+// A turn at changing a store, which is the only way to save one.
+//
+// Other commands wait for it, but a person who moves a link or restores a backup doesn't. So a turn
+// holds its folder open, saves only there, and first checks that it still has the file that was
+// read.
+import file_changes { PendingFile, SaveOptions }
+import file_details
+import io
+import ./blocks { Damaged }
+import ./site { Site }
+import ./site_file { SiteFile, TooMuchValue }
+
+pub data Replaced {}
+
+pub Replaced is Shown {
+  fn text(self) -> LogLine {
+    "the store was replaced while this command ran, so nothing was changed"
+  }
+}
+
+pub type Turn {
+  path: Path,
+  folder: io.Folder,
+  lock: io.Lock,
+  name: Text,  // The file's name in the folder, with any link followed.
+  pub readonly sites: SiteFile?,
+}
+
+// The folder has to exist, but needn't have a store yet.
+pub fn Turn.new(path: Path) -> Turn {
+  loop {
+    folder = io.Folder.open_to_edit(path)
+    lock = folder.lock()
+    if not leads_to(path, folder) { continue }  // It was replaced during the wait.
+
+    name = file_details.resolve_inside_text(path, site_file.file_name, :follow)
+    found = folder.stat(name)
+    sites = site_file.open(path) catch Damaged(damage) {
+      if folder.stat(name) != found { fail Replaced {} }
+      fail damage
+    }
+
+    return Turn { path, folder, lock, name, sites }
+  }
+}
+
+fn leads_to(path: Path, folder: io.Folder) -> Bool {
+  io.stat(path) is some(named) and folder.stat() is some(held) and named.is_same_file(held)
+}
+
+fn Turn.is_replaced(self) -> Bool {
+  if not leads_to(@path, @folder) { return true }
+  if @sites is some(file) { not file.is_still_at(@folder, @name) } else { @folder.exists(@name) }
+}
+
+// A store that's replaced meanwhile can make the work fail as if a file was missing or damaged.
+// This gives the real reason.
+pub fn Turn.attempt<T: Owned, E>(self, work: fn() -> T fails E) -> T {
+  work() catch failure {
+    if @is_replaced() catch io.Error(_) { false } { fail Replaced {} }
+    fail failure
+  }
+}
+
+// Replaces the store's sites with those that `fill` passes on, unless anything fails.
+pub fn Turn.save<E>(
+  self,
+  fill: fn(fn(Site) fails TooMuchValue | io.Error) fails E | TooMuchValue | io.Error,
+) {
+  claim before PendingFile.commit_unsynced(_) { last Turn.is_replaced(_) returned false }
+
+  @attempt(() => {
+    file_changes.with_uncommitted_file_in(@folder, @name, SaveOptions { mode: 0o666 }, draft => {
+      var size = 0
+      site_file.write(bytes => {
+        draft.file.write_at(size, bytes) catch reason { fail @folder.error(@name, reason) }
+        size += bytes.size
+      }, fill: fill)
+
+      // The sync can take seconds, so the check comes after it.
+      if Disk.sync(draft.file, true) is :failed(reason) { fail @folder.error(@name, reason) }
+      if @is_replaced() { fail Replaced {} }
+      draft.commit_unsynced()
+    })
+  })
+
+  @folder.with_parent(@name, (parent, _) => parent.sync())
+}
