@@ -935,3 +935,12 @@ test "a change works on a disk that can't sync folders" with scenarios {
     expect run_command("db remove mill") == printed("removed 1\n")
   })
 }
+
+test "a change whose last sync fails doesn't pass for one that wasn't made" with scenarios {
+  with_town(() => {
+    scenarios.main_host().edit_disk(disk => { disk.syncs_before_failure = 1 })
+    result = run_command("db remove mill")
+    expect run_command("db list") == printed(town.replace("mill,20,10,100,shop\n", ""))
+    expect result.exit_code == 101 and result.stderr.contains("the change may have been made")
+  })
+}
