@@ -944,3 +944,48 @@ test "a change whose last sync fails doesn't pass for one that wasn't made" with
     expect result.exit_code == 101 and result.stderr.contains("the change may have been made")
   })
 }
+
+fn is_unconfirmed(result: CommandResult) -> Bool {
+  result.exit_code == 101
+    and result.stdout == ""
+    and result.stderr.contains("crowded: the change may have been made")
+}
+
+test "whichever call the disk fails, the exit code tells the truth about the store" with scenarios {
+  (change, sites) = each(Change.all.map(change => (change, some(town))) + [(Change.load, none)])
+  with_town(() => {
+    (_, before) = undisturbed("db list", sites)
+    (success, after) = undisturbed(change.arguments, sites)
+    var false_alarms = 0
+    for calls in 0..Int.max_value() {
+      reset_stores(sites)
+      scenarios.main_host().edit_disk(disk => { disk.failing_calls = [calls] })
+      result = run_command(change.arguments)
+      unused = scenarios.main_host().edit_disk(disk => replace(edit disk.failing_calls, []))
+      now = run_command("db list")
+      if result.exit_code == 0 {
+        expect result.stdout == success.stdout and now == after
+      } else if result.exit_code == 2 {
+        expect result.stdout == "" and now == before
+      } else {
+        expect is_unconfirmed(result) and (now == before or now == after)
+        if now != after { false_alarms += 1 }
+      }
+
+      if not unused.is_empty() { break }
+    }
+
+    expect false_alarms <= 3  // A failure within the rename doesn't say whether it happened.
+  })
+}
+
+test "a change that fills the disk exits with 2, and isn't made" with scenarios {
+  change = each(Change.all)
+  with_town(() => {
+    room = each(0, 20, 50)
+    scenarios.main_host().edit_disk(disk => { disk.free_bytes = room })
+    result = run_command(change.arguments)
+    expect result.exit_code == 2 and result.stdout == ""
+    expect run_command("db list") == printed(town)
+  })
+}
