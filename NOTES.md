@@ -31,6 +31,7 @@ say that the rows add up only once each is capped.
 12. A cap never changes the store.
 13. A change never overwrites a store other than the one that it read, but for the instant that
     README.md warns of.
+14. A command that exits with 1, 2, 3 or 4 has changed no store's sites.
 
 ## Other rules
 - A site on the rectangle's edge is inside it, on all four edges.

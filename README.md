@@ -59,8 +59,9 @@ The last command prints:
   just then is lost. To rule that out, take a turn: `flock STORE mv backup/sites STORE/sites`.
 - It exits with 1 if the data or a kind is refused or there's no store, 2 for a wrong option, a file
   that can't be read or written or a store that was replaced, 3 for a damaged file, and 4 for an
-  offer that's over the limit. 101 means a panic, or that a change was made and its message or
-  report couldn't be printed.
+  offer that's over the limit. After any of those, the store's sites are as they were. **101 means
+  that a change may have been made:** the disk failed as it was put in place, or its message or
+  report couldn't be printed. A panic gives 101 too.
 
 ## Capping what each site counts for
 
@@ -211,3 +212,4 @@ very store that results. The claims are on `Quote.run` and `Quote.accept` in src
   at once.
 - That a change goes into the store that it read or into none, if that's replaced by hand in any of
   five ways, before any one of its file operations.
+- That a change's exit code says whether it was made, whichever of its calls the disk fails.

@@ -212,7 +212,7 @@ fn main() -> u8 {
       io.Error(_) | turn.Replaced(_) => 2
       blocks.Damaged(_) => 3
       OverLimit(_) => 4
-      ReportLost(_) => 101
+      ReportLost(_) | turn.Unconfirmed(_) => 101
     }
 
     return io.report(exit_code, "crowded: {failure}")

@@ -119,7 +119,11 @@ pub fn Quote.accept(
 
   turn = store.wait_for_turn(folder)
   sites = turn.sites else fail store.Refusal.no_store
-  report = turn.attempt(() => @run(sites, offer, scratch))
+  report = @run(sites, offer, scratch) catch failure {
+    turn.refuse_if_replaced()
+    fail failure
+  }
+
   if not report.is_within(limit) { return (report, none) }
   proof if reads_back() { rows_show_safety(self, report, offer.sites.records, limit) }
   (report, store.load(turn, offer))

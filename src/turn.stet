@@ -18,6 +18,14 @@ pub Replaced is Shown {
   }
 }
 
+pub data Unconfirmed { cause: io.Error }
+
+pub Unconfirmed is Shown {
+  fn text(self) -> LogLine {
+    "the change may have been made, but saving it failed: {@cause}"
+  }
+}
+
 pub type Turn {
   path: Path,
   folder: io.Folder,
@@ -53,36 +61,47 @@ fn Turn.is_replaced(self) -> Bool {
   if @sites is some(file) { not file.is_still_at(@folder, @name) } else { @folder.exists(@name) }
 }
 
-// A store that's replaced meanwhile can make the work fail as if a file was missing or damaged.
-// This gives the real reason.
-pub fn Turn.attempt<T: Owned, E>(self, work: fn() -> T fails E) -> T {
-  work() catch failure {
-    if @is_replaced() catch io.Error(_) { false } { fail Replaced {} }
-    fail failure
-  }
+// Also call this after a failure, since a replacement can look like a missing or a damaged file.
+pub fn Turn.refuse_if_replaced(self) {
+  if @is_replaced() { fail Replaced {} }
 }
 
-// Replaces the store's sites with those that `fill` passes on, unless anything fails.
+// Replaces the store's sites with those that `fill` passes on. If it fails with anything but
+// `Unconfirmed`, the store is as it was.
 pub fn Turn.save<E>(
   self,
   fill: fn(fn(Site) fails TooMuchValue | io.Error) fails E | TooMuchValue | io.Error,
 ) {
   claim before PendingFile.commit_unsynced(_) { last Turn.is_replaced(_) returned false }
 
-  @attempt(() => {
-    file_changes.with_uncommitted_file_in(@folder, @name, SaveOptions { mode: 0o666 }, draft => {
-      var size = 0
-      site_file.write(bytes => {
-        draft.file.write_at(size, bytes) catch reason { fail @folder.error(@name, reason) }
-        size += bytes.size
-      }, fill: fill)
+  var may_be_made = false
+  file_changes.with_uncommitted_file_in(@folder, @name, SaveOptions { mode: 0o666 }, draft => {
+    @write(draft, fill)
+    @refuse_if_replaced()  // Writing and syncing can take seconds, so this comes after them.
+    draft.commit_unsynced() catch cause {
+      may_be_made = cause.reason is :other  // A failing disk may have renamed it all the same.
+      fail cause
+    }
 
-      // The sync can take seconds, so the check comes after it.
-      if Disk.sync(draft.file, true) is :failed(reason) { fail @folder.error(@name, reason) }
-      if @is_replaced() { fail Replaced {} }
-      draft.commit_unsynced()
-    })
-  })
+    may_be_made = true
+    @folder.with_parent(@name, (parent, _) => parent.sync())
+  }) catch failure {
+    if may_be_made and failure is io.Error(cause) { fail Unconfirmed { cause } }
+    @refuse_if_replaced()
+    fail failure
+  }
+}
 
-  @folder.with_parent(@name, (parent, _) => parent.sync())
+fn Turn.write<E>(
+  self,
+  draft: PendingFile,
+  fill: fn(fn(Site) fails TooMuchValue | io.Error) fails E | TooMuchValue | io.Error,
+) {
+  var size = 0
+  site_file.write(bytes => {
+    draft.file.write_at(size, bytes) catch reason { fail @folder.error(@name, reason) }
+    size += bytes.size
+  }, fill: fill)
+
+  if Disk.sync(draft.file, true) is :failed(reason) { fail @folder.error(@name, reason) }
 }
