@@ -989,3 +989,17 @@ test "a change that fills the disk exits with 2, and isn't made" with scenarios 
     expect run_command("db list") == printed(town)
   })
 }
+
+fn needs_kinds(id: Str) -> CommandResult {
+  failed(1, "the site {id} would lose its kind, so the file needs a `kind` column")
+}
+
+test "a revaluation whose column is headed `type` doesn't wipe the kinds" with scenarios {
+  stored = site_csv.header + "cottage,0,0,500,home\nvilla,1,1,100,home\n"
+  revalued = "id,x,y,value,type\nvilla,1,1,120,home\nannex,2,2,30,home\ncottage,0,0,550,home\n"
+  scenarios.run(main, autostart: false, () => {
+    expect run_command("db load -", input: stored).exit_code == 0
+    expect run_command("db load -", input: revalued) == needs_kinds("cottage")
+    expect run_command("db list") == printed(stored)
+  })
+}
