@@ -1003,3 +1003,44 @@ test "a revaluation whose column is headed `type` doesn't wipe the kinds" with s
     expect run_command("db list") == printed(stored)
   })
 }
+
+// The ways that a file can reach the store, or be quoted as if it had.
+table Intake | arguments: Str                 | is_change: Bool {
+  load       | "load -"                       | true
+  quote      | "quote - --width 1 --height 1" | false
+  accept     | "quote - --width 1 --height 1 --limit 99 --accept" | true
+  filtered   | "quote - --width 1 --height 1 --limit 0 --accept --min-value 9" | true
+}
+
+// Every site is at 0,0, and its kind is left out if there's no column for it.
+fn kinds_csv(kinds: Map<Int, Kind>, value: Int, has_column: Bool) -> Text {
+  rows =
+    kinds.map((id, kind) => "{id},0,0,{value}" + if has_column { ",{kind.cell}\n" } else { "\n" })
+  (if has_column { site_csv.header } else { "id,x,y,value\n" }) + rows.join("")
+}
+
+test "a site loses its kind only to a row that has a kind cell" (
+  stored: List<(SmallId, Kind)>,
+  incoming: List<(SmallId, Kind)>,
+  has_column: Bool,
+  intake: Intake,
+) with scenarios {
+  before = Map.of(stored, ((id, kind)) => (Int(id), kind))
+  file = Map.of(incoming, ((id, kind)) => (Int(id), if has_column { kind } else { Kind.blank }))
+  at_risk = file.keys().filter(id => not has_column and (before.get(id) else :blank) != :blank)
+  var rows = Map.of(before.keys(), id => (id, "{id},0,0,1,{before[id].cell}\n"))
+  if intake.is_change and at_risk.is_empty() {
+    for id, kind in file { rows[id] = "{id},0,0,2,{kind.cell}\n" }
+  }
+
+  scenarios.run(main, autostart: false, () => {
+    expect run_command("db load -", input: kinds_csv(before, 1, true)).exit_code == 0
+    result = run_command("db {intake.arguments}", input: kinds_csv(file, 2, has_column))
+    expect run_command("db list") == printed(site_csv.header + rows.values().sorted().join(""))
+    expect if at_risk.min() is some(id) {
+      result == needs_kinds("{id}")
+    } else {
+      result.exit_code == 0
+    }
+  })
+}
