@@ -32,6 +32,7 @@ say that the rows add up only once each is capped.
 13. A change never overwrites a store other than the one that it read, but for the instant that
     README.md warns of.
 14. A command that exits with 1, 2, 3 or 4 has changed no store's sites.
+15. A site loses its kind only to a row that has a `kind` cell.
 
 ## Other rules
 - A site on the rectangle's edge is inside it, on all four edges.
@@ -60,6 +61,9 @@ say that the rows add up only once each is capped.
   load, in any column or in the header. The message gives that line and mentions `--multiline`.
 - One bad row, or an id that's in the input twice, refuses the whole load. One unknown id refuses
   the whole removal.
+- A file that needs a `kind` column is refused whatever the filters, and the message names the site
+  with the first id. A bad row, a repeated id or a damaged store is reported before that, and an
+  unknown kind after it.
 - Ids and kinds are compared exactly, and ids are sorted by their bytes.
 - A site has to pass every filter, and their limits are inclusive. `--within` chooses sites, and the
   rectangle may stick out of that area.

@@ -46,6 +46,8 @@ The last command prints:
   rows under that option,** without a warning: two `"` marks make one cell of everything between
   them. So compare the count that it prints with the number of sites that you expect. If an id or a
   kind has a line break, what `list` prints needs `--multiline` to load again.
+- The `kind` column is optional, but `load` and `quote` refuse a file without one if it would replace
+  a stored site that has a kind. To clear a site's kind, leave its cell in that column empty.
 - `list`, `worst` and `quote` take the filters `--kind KIND` (which can be repeated),
   `--min-value N`, `--max-value N` and `--within LEFT,BOTTOM,RIGHT,TOP`. They refuse a kind that no
   site has in the store, or in a quote's FILE, whatever the other filters say. `--kind ''` asks for
@@ -201,6 +203,7 @@ very store that results. The claims are on `Quote.run` and `Quote.accept` in src
 - That of two offers that each fit but together don't, only one is accepted.
 - That each line after the header that isn't blank gives one site, if a load without `--multiline`
   succeeds.
+- That a site loses its kind only to a row that has a `kind` cell.
 - That a kind is refused just if no stored site has it, nor for a quote any proposed one.
 - That each command stays within `--memory` plus 4 MB, measured from 64K to 64M on 400,000 sites.
   That's also measured on the longest rows that a load accepts, and on broken input whose rows run

@@ -104,8 +104,9 @@ MemoryOption is Shown, FromText {
 
 fn read_batch(take input: io.Reader, scratch: Scratch, options: Load) -> store.Batch {
   var incoming = Sorter<Site>(scratch)
-  site_csv.read(input, scratch.budget.row_bytes(), options.multiline, next => incoming.push(next))
-  store.Batch(incoming)
+  header =
+    site_csv.read(input, scratch.budget.row_bytes(), options.multiline, next => incoming.push(next))
+  store.Batch(incoming, header.has_kinds)
 }
 
 fn load(folder: Path, scratch: Scratch, input_path: Path?, options: Load) {

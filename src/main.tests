@@ -1044,3 +1044,20 @@ test "a site loses its kind only to a row that has a kind cell" (
     }
   })
 }
+
+test "a missing kind column comes after a bad row or damage, and before an unknown kind"
+    with scenarios {
+  command = "db " + each("load -", "quote - --width 1 --height 1 --kind mill --max-value 0")
+  rows = List.filled_by(100, index => "z{index},0,0,1,{"k".repeat(2000)}\n")  // Several blocks.
+  file = "id,x,y,value\nb,0,0,1\n"
+  with_portfolio(() => {
+    expect run_command("db load -", input: site_csv.header + rows.join("")).exit_code == 0
+    expect run_command(command, input: file) == needs_kinds("b")
+    expect run_command(command, input: file + ",0,0,1\n") == failed(1, "line 3: the id is empty")
+
+    var saved = read_file_bytes("db/sites") else panic("it was loaded")
+    saved[saved.size - 20] ^= 1
+    write_file("db/sites", saved)
+    expect run_command(command, input: file) == failed(3, "\"db/sites\" is damaged")
+  })
+}

@@ -61,6 +61,9 @@ fn Columns.site_in(self, row: [Text]) -> Site {
   }
 }
 
+// What a file's header says. Without a `kind` column, each of its sites has an empty kind.
+pub data Header { has_kinds: Bool }
+
 // Visits the site in each row, and stops at the first row that's invalid. A row is one line unless
 // `multiline` is set, since two stray quotes would make one valid cell of the rows between them.
 pub fn read<E>(
@@ -68,7 +71,7 @@ pub fn read<E>(
   max_row_bytes: Size,
   multiline: Bool,
   visit: fn(Site) fails E,
-) {
+) -> Header {
   // Unknown columns may share a name. `Columns.of` refuses a known one that's repeated.
   header_rules = csv.HeaderRules { duplicate_names: :first }
   max_cells = max_row_bytes / 8  // Even an empty cell takes dozens of bytes of memory.
@@ -98,7 +101,8 @@ pub fn read<E>(
   }
 
   if rows.end() is :invalid(kind) { fail BadInput.syntax(rows.error_line(), kind) }
-  if columns is none { fail BadInput.row(1, :no_header) }
+  named = columns else fail BadInput.row(1, :no_header)
+  Header { has_kinds: named.kind is not none }
 }
 
 fn next_line(edit lines: streams.LineReader, edit input: io.Reader) -> Bool {

@@ -5,7 +5,7 @@ with Fs, Disk, FileInfo, FileControl = FakeDisk.new()
 fn parse(text: [u8], max_row_bytes: Size = system.no_limit, multiline: Bool = false) -> List<Site> {
   Fs.files["in.csv"] = text
   var sites = List<Site>()
-  read(io.reader("in.csv"), max_row_bytes, multiline, site => sites.push(site))
+  _ = read(io.reader("in.csv"), max_row_bytes, multiline, site => sites.push(site))
   sites
 }
 

@@ -8,7 +8,12 @@ import ./sorter { Sorter }
 import ./spool { Spool }
 import ./turn { Turn }
 
-pub type Refusal = no_store | repeated_id(Text) | unknown_id(Text) | unknown_kind(Text)
+pub type Refusal =
+  | no_store
+  | repeated_id(Text)
+  | unknown_id(Text)
+  | unknown_kind(Text)
+  | would_lose_kind(id: Text)
 
 pub Refusal is Shown {
   fn text(self) -> LogLine {
@@ -18,6 +23,7 @@ pub Refusal is Shown {
       :unknown_id(id) => "no site has the id {id}"
       // The quotes show an empty kind or a stray space, and any that it contains stay as typed.
       :unknown_kind(kind) => system.unquoted_line("no site has the kind \"{kind}\"")
+      :would_lose_kind(id) => "the site {id} would lose its kind, so the file needs a `kind` column"
     }
   }
 }
@@ -44,14 +50,24 @@ pub fn refuse_unknown_kinds(sites: SiteFile, kinds: [Text], offer: read Batch? =
     if unseen.is_empty() { fail AllSeen {} }
   }) catch AllSeen(_) {}
 
-  if unseen.first() is some(kind) { fail Refusal.unknown_kind(kind) }
+  unknown = unseen.first() else return
+
+  // What a load would refuse comes first, since a missing column can be why the kind is unknown.
+  if offer is some(batch) {
+    batch.preview(sites, _ => {})
+  }
+
+  fail Refusal.unknown_kind(unknown)
 }
 
 // Sites to be loaded, in the order of their ids.
-pub type Batch { pub readonly sites: Spool<Site> }
+pub type Batch {
+  pub readonly sites: Spool<Site>,
+  has_kinds: Bool,  // Whether their file had a column for them.
+}
 
 // Two rows with one id are likelier a mistake than a correction, and dropping one would lose value.
-pub fn Batch.new(take incoming: Sorter<Site>) -> Batch {
+pub fn Batch.new(take incoming: Sorter<Site>, has_kinds: Bool) -> Batch {
   sites = incoming.finish()
   var previous = ""
   for next in sites.reader() {
@@ -59,7 +75,7 @@ pub fn Batch.new(take incoming: Sorter<Site>) -> Batch {
     previous = next.id
   }
 
-  Batch { sites }
+  Batch { sites, has_kinds }
 }
 
 pub data Loaded { added: Int, replaced: Int }
@@ -79,7 +95,13 @@ fn Batch.merge<E>(self, stored: read SiteFile?, keep: fn(Site) fails E) -> Loade
         waiting = reader.next()
       }
 
-      if waiting is some(next) and next.id == current.id { replaced += 1 } else { keep(current) }
+      if not (waiting is some(next) and next.id == current.id) { return keep(current) }
+      if not @has_kinds and not current.kind.is_empty() {
+        file.verify()  // Damage further on comes first.
+        fail Refusal.would_lose_kind(current.id)
+      }
+
+      replaced += 1
     })
   }
 
