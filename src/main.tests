@@ -1061,3 +1061,13 @@ test "a missing kind column comes after a bad row or damage, and before an unkno
     expect run_command(command, input: file) == failed(3, "\"db/sites\" is damaged")
   })
 }
+
+test "a proposed site whose kind is mistyped doesn't slip past the limit in silence"
+    with scenarios {
+  with_portfolio(() => {
+    expect quoted("--kind home --limit 600 --accept", "big,0,0,9000,Home\n") == CommandResult {
+      stdout: "{quote_header},room\n",
+      stderr: "added 1, replaced 0\nleft unchecked by the filters: 1\n",
+    }
+  })
+}
