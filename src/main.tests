@@ -547,6 +547,11 @@ fn quoted(options: Str, rows: Str) -> CommandResult {
   run_command("db quote - --width 10 --height 10 {options}", input: site_csv.header + rows)
 }
 
+fn leaving_unchecked(count: Int, result: CommandResult) -> CommandResult {
+  line = if count == 0 { "" } else { "left unchecked by the filters: {count}\n" }
+  CommandResult { ..result, stderr: line + result.stderr }
+}
+
 test "each proposed site gets the worst placement that covers it" with scenarios {
   with_portfolio(() => {
     write_file("offer.csv", site_csv.header + "z,500,500,0,home\np,5,5,50,shop\nn,95,95,0,farm\n")
@@ -709,9 +714,10 @@ fn modeled_quote(
   book = (unreplaced + offer.values()).filter(point => point.value >= least)
   today = stored.values().filter(point => point.value >= least)
 
-  var report = "{quote_header},room\n", is_over = false
+  var report = "{quote_header},room\n", is_over = false, without_row = offer.size
   for id in offer.keys().sorted() {
     if offer[id].value < least { continue }
+    without_row -= 1
     Placement { area, total } = model.worst_covering(offer[id], book, shape)
     sites = book.count(point => model.is_inside(point, area))
     report.add("{id.zero_pad(5)},{total},{model.total_inside(today, area)},{sites},")
@@ -719,7 +725,7 @@ fn modeled_quote(
     if total > limit { is_over = true }
   }
 
-  if is_over { over_limit(report) } else { printed(report) }
+  leaving_unchecked(without_row, if is_over { over_limit(report) } else { printed(report) })
 }
 
 type SmallLimit = Int where 0 <= it <= 12
@@ -743,7 +749,7 @@ test "the quote is the model's, and so is the store that it leaves" (
     if expected.exit_code == 0 {
       for id, point in offer { after[id] = point }
       added = after.size - before.size
-      accepted.stderr = "added {added}, replaced {offer.size - added}\n"
+      accepted.stderr = "added {added}, replaced {offer.size - added}\n" + expected.stderr
     }
 
     expect run_command("db quote - {options} --accept", input: csv_of(offer)) == accepted
