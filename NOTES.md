@@ -80,7 +80,8 @@ say that the rows add up only once each is capped.
 - A quote sees the store as it is once the offer has been read. With `--accept` it's a change, and
   keeps its turn from before it looks at the store until the offer is loaded or turned down. It
   doesn't keep it while it reads the offer or prints the report.
-- An offer that's over the limit also gets a line on standard error that says so.
+- An offer that's over the limit also gets a line on standard error that says so. The count of
+  unchecked sites comes before that line, and after an accepted offer's `added` and `replaced`.
 - An accepted offer is loaded before its report is printed, and stays loaded if that fails.
 - `--memory` is at least 64K, where K, M and G are powers of 1,024. Rows are held whole, so those
   that were loaded with more memory can exceed it. The placements found are all held too.

@@ -110,7 +110,8 @@ With the store above, that prints this, and exits with 4 since the inn's area wo
   it. Other changes wait meanwhile, so two offers can't both use the same room. Plain `load` checks
   no limit.
 - The filters apply to the book and to `today`. **A proposed site that fails them gets no row and
-  isn't checked, but `--accept` still loads it.**
+  isn't checked, but `--accept` still loads it.** If there are any, the line
+  `left unchecked by the filters: N` on standard error says how many.
 
 **What makes a quote slow** is many proposed sites that each have many others within a rectangle's
 width and height of them. Each such neighborhood is swept by itself, at a few million sites a
@@ -174,7 +175,8 @@ The proofs hold for any sites and any memory, within these limits:
 The main claims are on `Query.run` in src/query.stet, and src/coverage.stet defines their terms.
 
 **Proved of `quote`:**
-- Each proposed site that passes the filters has just one row, and there are no other rows.
+- Each proposed site that passes the filters has just one row, and there are no other rows. The
+  number that's left unchecked is just how many fail them.
 - A row's placement covers its site, and `total`, `sites` and `today` are just what it covers. No
   placement that covers that site covers more. Of equal ones, it's the lowest and then the leftmost.
 - It saves the store only with `--accept`, and only if every row is within the limit. Then no

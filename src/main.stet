@@ -179,6 +179,10 @@ fn quote_offer(
   }
 
   if loaded is some(counts) { io.print_error("{counts}") }
+  if report.unchecked > 0 {
+    io.print_error("left unchecked by the filters: {report.unchecked}")
+  }
+
   io.with_stdout(print => report.write(terms.limit, print)) catch failure {
     // Any other exit code would suggest that the store is as it was.
     if loaded is not none { fail ReportLost {} }

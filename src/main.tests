@@ -571,7 +571,7 @@ test "a kind is known to a quote if the store or the offer has it" with scenario
   with_portfolio(() => {
     offer = "d,0,0,7,mill\n"  // It replaces the only farm.
     expect quoted("--kind mill", offer) == printed("{quote_header}\nd,7,0,1,-10,-10,0,0\n")
-    expect quoted("--kind farm", offer) == printed("{quote_header}\n")
+    expect quoted("--kind farm", offer) == leaving_unchecked(1, printed("{quote_header}\n"))
     expect quoted("--kind mill --kind hmoe --kind Shop", offer) == no_such_kind("hmoe")
   })
 }
@@ -647,7 +647,7 @@ test "a proposed site that's filtered out still replaces the stored one" with sc
   offer = "m,12,3,70,mill\nc,20,0,250,farm\ns,11,1,900,shop\n"
   with_portfolio(() => {
     expect quoted("--kind home --kind mill --limit 269", offer)
-      == over_limit("{quote_header},room\nm,270,200,3,2,-7,12,3,-1\n")
+      == leaving_unchecked(2, over_limit("{quote_header},room\nm,270,200,3,2,-7,12,3,-1\n"))
   })
 }
 
@@ -677,7 +677,7 @@ test "an offer is loaded whole if every row is within the limit, or else not at 
     fitting = "t,10,-10,30,shop\nc,20,0,120,home\nu,300,300,5000,farm\n"
     expect quoted("--max-value 1000 --accept --limit 350", fitting) == CommandResult {
       stdout: "{quote_header},room\nc,350,450,3,10,-10,20,0,0\nt,350,450,3,10,-10,20,0,0\n",
-      stderr: "added 2, replaced 1\n",
+      stderr: "added 2, replaced 1\nleft unchecked by the filters: 1\n",
     }
 
     expect run_command("db list") == printed("""

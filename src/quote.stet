@@ -14,15 +14,18 @@ pub data Quote { filter: Filter, shape: Shape }
 pub type Report {
   rows: Spool<Row>,  // In the order of their ids.
   highest_total: Value,
+  pub readonly unchecked: Int,    // How many offered sites failed the filter, and so have no row.
   book: ProofOnly<List<Site>>,    // All the sites that were read as the store with the offer,
   stored: ProofOnly<List<Site>>,  // and as the store without it.
 }
 
 // Each offered site that passes the filter has one row, which is right for the sites that pass it.
+// The others are counted.
 spec fn Quote.is_answered_by(self, report: Report, offered: [Site]) -> Bool {
   (book, today) = (points_passing(@filter, report.book), points_passing(@filter, report.stored))
   are_rows_of(report.rows.records, offered.filter(site => @filter.is_passed_by(site)))
     and every row in report.rows.records { row.is_right(book, today, @shape) }
+    and report.unchecked == offered.count(site => not @filter.is_passed_by(site))
 }
 
 // No rectangle that covers an offered site has more than the limit in it, as the filter sees them.
@@ -78,6 +81,7 @@ pub fn Quote.run(self, sites: SiteFile, offer: Batch, scratch: Scratch) -> Repor
     if @filter.admits(site) { proposed.push(site) }
   }
 
+  unchecked = offer.sites.size - proposed.size
   spec (booked, stored) = (book.seen, today.seen)
   rows = groups.rows_for(scratch, @shape, Group {
     proposed,
@@ -88,6 +92,7 @@ pub fn Quote.run(self, sites: SiteFile, offer: Batch, scratch: Scratch) -> Repor
   Report {
     highest_total: highest_total_in(rows),
     rows,
+    unchecked,
     book: proof_only(booked),
     stored: proof_only(stored),
   }
