@@ -1,12 +1,7 @@
 # Notes
 
 ## Open questions
-**Under `worst --cap`, which value should the row of a site that's worth more than the cap show?**
-The ticket says that `total` is capped, that sites keep their full values and that the report keeps
-its form. But rows at full value wouldn't add up to a capped total, as SPEC.md and rule 3 say they
-must, and the ticket doesn't lift that rule. So for now **such a row shows the cap,** and the full
-value stays in the store and in `list`. To show full values there, rule 3 and SPEC.md would have to
-say that the rows add up only once each is capped.
+None.
 
 ## Rules that must always hold
 1. No upright rectangle of my size covers more value than the first placement, wherever the strips'
@@ -42,7 +37,8 @@ say that the rows add up only once each is capped.
 - No value is negative, and a row with one is refused. The grid's bounds rely on that.
 - A row may be as long as a sixteenth of `--memory` (so 4M by default), or 128K if that's more.
 - Sites are printed just as they're stored, with no id or kind escaped for a spreadsheet. The one
-  exception is that `worst --cap` lists a site at the value that it counts for.
+  exception is that `worst --cap` lists a site at the value that it counts for, so that the rows
+  add up.
 - Of equally bad placements, the lowest wins, and then the leftmost. So it has a site on its top
   edge and one on its right edge, in a quote too. A region that could only tie is kept, to keep that
   so.

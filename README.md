@@ -112,6 +112,9 @@ With the store above, that prints this, and exits with 4 since the inn's area wo
 - The filters apply to the book and to `today`. **A proposed site that fails them gets no row and
   isn't checked, but `--accept` still loads it.** If there are any, the line
   `left unchecked by the filters: N` on standard error says how many.
+- **With `--within`, an accepted offer can exceed the limit at the area's edge.** Stored sites just
+  outside the area are left out, even where one rectangle would cover them and a proposed site. To
+  count them, widen the area by the rectangle's width and height on each side.
 
 **What makes a quote slow** is many proposed sites that each have many others within a rectangle's
 width and height of them. Each such neighborhood is swept by itself, at a few million sites a

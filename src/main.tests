@@ -1077,3 +1077,16 @@ test "a proposed site whose kind is mistyped doesn't slip past the limit in sile
     }
   })
 }
+
+test "--within leaves out a stored site just outside its area, even from an accepted offer"
+    with scenarios {
+  with_portfolio(() => {
+    expect quoted("--within 0,0,99,100 --limit 600 --accept", "edge,99,100,500,\n")
+      == CommandResult {
+        stdout: "{quote_header},room\nedge,500,0,1,89,90,99,100,100\n",
+        stderr: "added 1, replaced 0\n",
+      }
+
+    expect worst_10_by_10("--summary").stdout.starts_with("placement 1: total 1500,")
+  })
+}
