@@ -212,9 +212,9 @@ very store that results. The claims are on `Quote.run` and `Quote.accept` in src
 - That a kind is refused just if no stored site has it, nor for a quote any proposed one.
 - That each command stays within `--memory` plus 4 MB, measured from 64K to 64M on 400,000 sites.
   That's also measured on the longest rows that a load accepts, and on broken input whose rows run
-  together. That test is slow/memory.py, which is run by hand, since it takes over a minute. It
-  needs GNU time, and the program that `stet build` makes. A development build is about 2 MB larger
-  and can fail it.
+  together. That test is slow/memory.py, which is run by hand, since it takes over a minute. The
+  everyday tests have a short form of it, test/memory.py. Both need GNU time, and the program that
+  `stet build` makes. A development build is about 2 MB larger and can fail them.
 - That the grid dismisses anything.
 - That a change is all or nothing under kills, power cuts, a failing disk and other commands running
   at once.

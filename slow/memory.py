@@ -5,56 +5,17 @@ It takes over a minute, so the gate doesn't run it. Run it in an empty folder, w
 the built program in PROGRAM.
 """
 import os
-import random
 import shutil
-import subprocess
 import sys
 
 sys.path.append(os.path.join(os.path.dirname(__file__), "..", "test"))
-from common import HEADER, command
+from common import HEADER
+from memory_use import (
+    LOAD, MEGABYTE, OVERHEAD, QUOTE, SMALL, WHOLE_MAP, check, has_gnu_time, peak_of, write_sites,
+)
 
-MEGABYTE = 1024  # Sizes are in kilobytes.
-OVERHEAD = 4 * MEGABYTE  # The README's "few megabytes", which include the program itself.
-
-# A child of this script would start with the script's own peak, so a small program has to ask.
-if not shutil.which("time") or subprocess.run(["time", "-f%M", "-opeak", "true"]).returncode != 0:
+if not has_gnu_time():
     sys.exit("it needs GNU time")
-
-
-def peak_of(arguments, memory, refused_line=None):
-    """Expects the command to succeed, or else to refuse that line of its input."""
-    measured = ["time", "-f%M", "-opeak", *command(*arguments.split(), "--memory", f"{memory}K")]
-    run = subprocess.run(measured, stdout=subprocess.DEVNULL, stderr=subprocess.PIPE, text=True)
-    if refused_line is None:
-        assert run.returncode == 0, (arguments, run)
-    else:
-        assert run.returncode == 1, (arguments, run)
-        assert run.stderr.startswith(f"crowded: line {refused_line}: "), (arguments, run)
-    with open("peak") as peak:
-        return int(peak.read().split()[-1])
-
-
-def check(commands, memories, refused_line=None):
-    for memory in memories:
-        for arguments in commands:
-            peak = peak_of(arguments, memory, refused_line)
-            assert peak <= memory + OVERHEAD, f"`{arguments}` used {peak}K with --memory {memory}K"
-
-
-def write_sites(count, kind, side=10**7):
-    """The sites are spread evenly, which leaves the grid little to dismiss."""
-    rng = random.Random(3)
-    with open("sites.csv", "w") as file:
-        file.write(HEADER)
-        for number in rng.sample(range(count), count):
-            x, y, value = (rng.randrange(side) for _ in range(3))
-            file.write(f"P{number},{x},{y},{value},{kind}\n")
-
-
-LOAD = "load sites.csv"
-SMALL = "worst --width 30000 --height 30000 -n 2"
-WHOLE_MAP = "worst --width 10000000 --height 10000000"  # It sweeps and lists every site.
-QUOTE = f"quote sites.csv --width 30000 --height 30000 --accept --limit {2**63 - 1}"
 
 write_sites(400_000, "home")
 check([LOAD, SMALL, WHOLE_MAP, "list", "remove P7"], [64, 4 * MEGABYTE, 16 * MEGABYTE, 64 * MEGABYTE])
