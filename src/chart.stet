@@ -1,4 +1,4 @@
-// Adds up what the rectangle covers at every position in a small square. It takes one pass over the
+// Adds up what the rectangle covers at every position in a small patch. It takes one pass over the
 // points, however many proposed sites then look at it.
 import ./coverage { count_covered, covers, is_worst_covering, value_covered }
 import ./geometry { Coordinate, Placement, Point, Shape }
@@ -6,14 +6,14 @@ import ./spool { Spool, reads_back }
 import ./tables { Cells, Tally, number_at }
 
 // Some positions for the rectangle's top right corner.
-pub data Square { left: Coordinate, bottom: Coordinate, side: Size }
+pub data Patch { left: Coordinate, bottom: Coordinate, columns: Size, rows: Size }
 
-pub spec fn Square.has(self, right: Int, top: Int) -> Bool {
-  @left <= right < @left + @side and @bottom <= top < @bottom + @side
+pub spec fn Patch.has(self, right: Int, top: Int) -> Bool {
+  @left <= right < @left + @columns and @bottom <= top < @bottom + @rows
 }
 
 // It has every position that covers the spot.
-pub spec fn Square.surrounds(self, spot: Point, shape: Shape) -> Bool {
+pub spec fn Patch.surrounds(self, spot: Point, shape: Shape) -> Bool {
   @has(spot.x, spot.y) and @has(spot.x + shape.width, spot.y + shape.height)
 }
 
@@ -29,77 +29,78 @@ spec fn Measure.covered(self, points: [Point], shape: Shape, right: Int, top: In
 
 pub type Chart {
   pub readonly shape: Shape,
-  pub readonly square: Square,
+  pub readonly patch: Patch,
   totals: List<List<Int>>,
   pub readonly points: ProofOnly<List<Point>>,
 }
 
 pub spec fn Chart.shows(self, right: Int, top: Int) -> Int {
-  number_at(@totals, right - @square.left, top - @square.bottom)
+  number_at(@totals, right - @patch.left, top - @patch.bottom)
 }
 
 // This holds if the points read back.
 pub spec fn Chart.is_valid(self, measure: Measure) -> Bool {
   every right: Int {
     every top: Int {
-      if @square.has(right, top) {
+      if @patch.has(right, top) {
         @shows(right, top) == measure.covered(@points, @shape, right, top)
       }
     }
   }
 }
 
-pub fn Chart.new(shape: Shape, square: Square, points: Spool<Point>, measure: Measure) -> Chart {
+pub fn Chart.new(shape: Shape, patch: Patch, points: Spool<Point>, measure: Measure) -> Chart {
   claim if succeeds {
-    result.shape == shape and result.square == square and result.points == points.records
+    result.shape == shape and result.patch == patch and result.points == points.records
   }
 
   claim if succeeds and reads_back() { result.is_valid(measure) }
 
-  var tally = Tally(square.side)
+  var tally = Tally(patch.columns, patch.rows)
   for point in points.reader() {
-    invariant _rest.records() == points.records and tally.side == square.side
+    invariant _rest.records() == points.records
+    invariant tally.width == patch.columns and tally.height == patch.rows
     invariant if reads_back() {
-      every row in 0..square.side {
-        every column in 0..square.side {
+      every row in 0..patch.rows {
+        every column in 0..patch.columns {
           tally.total_at(column, row) == measure.covered(
             points.records[.._rest.done()],
             shape,
-            square.left + column,
-            square.bottom + row,
+            patch.left + column,
+            patch.bottom + row,
           )
         }
       }
     }
 
-    tally.add(square.cells_covering(shape, point), if measure is :value { point.value } else { 1 })
+    tally.add(patch.cells_covering(shape, point), if measure is :value { point.value } else { 1 })
   }
 
-  Chart { shape, square, totals: tally.totals(), points: proof_only(points.records) }
+  Chart { shape, patch, totals: tally.totals(), points: proof_only(points.records) }
 }
 
-// Those of the square's positions at which the rectangle covers the point.
-fn Square.cells_covering(self, shape: Shape, point: Point) -> Cells {
-  claim result.fits(@side)
-  claim every row in 0..@side {
-    every column in 0..@side {
+// Those of the patch's positions at which the rectangle covers the point.
+fn Patch.cells_covering(self, shape: Shape, point: Point) -> Cells {
+  claim result.fits(@columns, @rows)
+  claim every row in 0..@rows {
+    every column in 0..@columns {
       result.include(column, row) == covers(shape, @left + column, @bottom + row, point)
     }
   }
 
   corners = shape.corners_covering(point)
   Cells {
-    left: (corners.left - @left).clamp(0, @side),
-    bottom: (corners.bottom - @bottom).clamp(0, @side),
-    right: (corners.right + 1 - @left).clamp(0, @side),
-    top: (corners.top + 1 - @bottom).clamp(0, @side),
+    left: (corners.left - @left).clamp(0, @columns),
+    bottom: (corners.bottom - @bottom).clamp(0, @rows),
+    right: (corners.right + 1 - @left).clamp(0, @columns),
+    top: (corners.top + 1 - @bottom).clamp(0, @rows),
   }
 }
 
 pub fn Chart.at(self, right: Int, top: Int) -> Int {
   claim result == @shows(right, top)
 
-  @totals[top - @square.bottom][right - @square.left]
+  @totals[top - @patch.bottom][right - @patch.left]
 }
 
 // The placement covers the spot, and wins against each position before this one that does too.
@@ -127,10 +128,10 @@ spec fn Chart.is_worst_until(
     }
 }
 
-// Of several, this is the lowest, and of those the leftmost. The square has to have every position
+// Of several, this is the lowest, and of those the leftmost. The patch has to have every position
 // that covers the spot.
 pub fn Chart.worst_covering(self, spot: Point) -> Placement {
-  claim if @is_valid(:value) and @square.surrounds(spot, @shape) {
+  claim if @is_valid(:value) and @patch.surrounds(spot, @shape) {
     is_worst_covering(result, spot, @points, @shape)
   }
 

@@ -13,10 +13,10 @@ test "a chart has the model's totals, counts and worst placement" (
 ) {
   (points, shape) = (sites.map(site => site.point()), size.shape())
   spooled = spool_of(Scratch { folder: ".", budget: Budget.of(1 << 20) }, points)
-  square = Square { left: spot.x - 1, bottom: spot.y, side: 7 }
-  (values, counts) = (Chart(shape, square, spooled, :value), Chart(shape, square, spooled, :count))
-  for top in square.bottom..square.bottom + square.side {
-    for right in square.left..square.left + square.side {
+  patch = Patch { left: spot.x - 1, bottom: spot.y, columns: 7, rows: 8 }
+  (values, counts) = (Chart(shape, patch, spooled, :value), Chart(shape, patch, spooled, :count))
+  for top in patch.bottom..patch.bottom + patch.rows {
+    for right in patch.left..patch.left + patch.columns {
       area = shape.with_corner(right, top)
       expect values.at(right, top) == model.total_inside(points, area)
       expect counts.at(right, top) == points.count(point => model.is_inside(point, area))

@@ -40,7 +40,7 @@ pub fn Layout.new(shape: Shape, extent: Area, side: Side) -> Layout {
 
 // The regions from which the rectangle can cover the point.
 pub fn Layout.reach(self, point: Point) -> Cells {
-  claim result.fits(@across.bands)
+  claim result.fits(@across.bands, @across.bands)
   claim every right: Int {
     every top: Int {
       if covers(@shape, right, top, point) {
@@ -64,7 +64,7 @@ pub type Grid {
   tally: Tally,
   pub readonly points: ProofOnly<List<Point>> = proof_only([]),
 }
-  claim @tally.side == @layout.across.bands
+  claim @tally.width == @layout.across.bands and @tally.height == @layout.across.bands
   claim every right: Int {
     every top: Int {
       value_covered(@points, @layout.shape, right, top)
@@ -75,7 +75,7 @@ pub type Grid {
 pub fn Grid.new(layout: Layout) -> Grid {
   claim result.layout == layout and result.points.size == 0
 
-  Grid { layout, tally: Tally(layout.across.bands) }
+  Grid { layout, tally: Tally(layout.across.bands, layout.across.bands) }
 }
 
 pub fn Grid.add(edit self, point: Point) {

@@ -5,7 +5,7 @@
 // neighborhood, whose sites share their charts.
 part proofs/groups
 
-import ./chart { Chart, Square }
+import ./chart { Chart, Patch }
 import ./coverage { count_covered, covers, is_worst_covering, value_covered }
 import ./covering { worst_covering }
 import ./geometry { Area, Placement, Point, Shape }
@@ -74,8 +74,8 @@ pub fn rows_for(scratch: Scratch, shape: Shape, take whole: Group) -> Spool<Row>
       proof if reads_back() {
         rows_stay_right(group, before, rows.records, book, today, shape)
       }
-    } else if group.square_to_chart(scratch, shape, extent) is some(square) {
-      group.chart_in(shape, square, edit rows)
+    } else if group.patch_to_chart(scratch, shape, extent) is some(patch) {
+      group.chart_in(shape, patch, edit rows)
       proof if reads_back() {
         rows_stay_right(group, before, rows.records, book, today, shape)
       }
@@ -220,26 +220,24 @@ const positions_per_point = 100
 
 // Has all the positions that cover any of the group's sites. It's none if its charts wouldn't fit
 // in memory, or if there are so few points that sweeping would be quicker.
-fn Group.square_to_chart(self, scratch: Scratch, shape: Shape, extent: Area) -> Square? {
-  side =
-    max(extent.right - extent.left + shape.width, extent.top - extent.bottom + shape.height) + 1
-  if side > scratch.budget.grid_side or side * side > positions_per_point * @book.size {
-    return none
-  }
-
-  Square { left: extent.left, bottom: extent.bottom, side }
+fn Group.patch_to_chart(self, scratch: Scratch, shape: Shape, extent: Area) -> Patch? {
+  columns = extent.right - extent.left + shape.width + 1
+  rows = extent.top - extent.bottom + shape.height + 1
+  if max(columns, rows) > scratch.budget.grid_side { return none }
+  if columns * rows > positions_per_point * @book.size { return none }
+  Patch { left: extent.left, bottom: extent.bottom, columns, rows }
 }
 
-fn Group.chart_in(self, shape: Shape, square: Square, edit rows: Sorter<Row>) {
-  spec surrounds_all = every site in @proposed.records { square.surrounds(site.point(), shape) }
+fn Group.chart_in(self, shape: Shape, patch: Patch, edit rows: Sorter<Row>) {
+  spec surrounds_all = every site in @proposed.records { patch.surrounds(site.point(), shape) }
   claim if succeeds and reads_back() and (old rows).is_valid() { rows.is_valid() }
   claim if succeeds and reads_back() and surrounds_all {
     @adds_rows(old rows.records, rows.records, @proposed.records, shape)
   }
 
-  totals = Chart(shape, square, @book, :value)
-  counts = Chart(shape, square, @book, :count)
-  todays = Chart(shape, square, @today, :value)
+  totals = Chart(shape, patch, @book, :value)
+  counts = Chart(shape, patch, @book, :count)
+  todays = Chart(shape, patch, @today, :value)
   for site in @proposed.reader() {
     invariant _rest.records() == @proposed.records
     invariant if reads_back() and (old rows).is_valid() { rows.is_valid() }

@@ -21,9 +21,15 @@ spec fn gain_of(added: [Addition], column: Int, row: Int) -> Int {
     + total_of(added, column - 1, row - 1)
 }
 
-spec fn is_accumulated_until(rows: [List<Int>], start: [List<Int>], column: Int, row: Int) -> Bool {
-  is_square(rows, start.size) and every r in 0..start.size {
-    every c in 0..start.size {
+spec fn is_accumulated_until(
+  rows: [List<Int>],
+  start: [List<Int>],
+  width: Int,
+  column: Int,
+  row: Int,
+) -> Bool {
+  is_table(rows, width, start.size) and every r in 0..start.size {
+    every c in 0..width {
       number_at(start, c, r)
         == if r < row or (r == row and c < column) {
           gain_at(rows, c, r)
@@ -36,22 +42,23 @@ spec fn is_accumulated_until(rows: [List<Int>], start: [List<Int>], column: Int,
 
 proof fn equal_gains_give_equal_totals(
   rows: [List<Int>],
+  width: Int,
   added: [Addition],
   column: Int,
   row: Int,
 ) {
-  require -1 <= column < rows.size, -1 <= row < rows.size
+  require -1 <= column < width, -1 <= row < rows.size
   require every r in 0..rows.size {
-    every c in 0..rows.size { gain_at(rows, c, r) == gain_of(added, c, r) }
+    every c in 0..width { gain_at(rows, c, r) == gain_of(added, c, r) }
   }
 
   claim number_at(rows, column, row) == total_of(added, column, row)
   decreases column + row + 2
 
   if column >= 0 and row >= 0 {
-    equal_gains_give_equal_totals(rows, added, column - 1, row)
-    equal_gains_give_equal_totals(rows, added, column, row - 1)
-    equal_gains_give_equal_totals(rows, added, column - 1, row - 1)
+    equal_gains_give_equal_totals(rows, width, added, column - 1, row)
+    equal_gains_give_equal_totals(rows, width, added, column, row - 1)
+    equal_gains_give_equal_totals(rows, width, added, column - 1, row - 1)
   }
 }
 
@@ -63,7 +70,7 @@ spec fn is_marked_until(
   column: Int,
   row: Int,
 ) -> Bool {
-  is_square(rows, side + 1) and every r in 0..side {
+  is_table(rows, side + 1, side + 1) and every r in 0..side {
     every c in 0..side {
       not (r < row or (r == row and c < column))
         or number_at(rows, c + 1, r + 1) == if number_at(totals, c, r) >= threshold { 1 } else { 0 }
@@ -90,7 +97,7 @@ proof fn box_has_no_loss(rows: [List<Int>], left: Int, bottom: Int, right: Int, 
 
 // The rest of the box is what's below the cell's row, above it, and either side of the cell.
 proof fn box_has_its_cell(rows: [List<Int>], cells: Cells, column: Int, row: Int) {
-  require has_no_losses(rows), cells.fits(rows.size - 1), cells.include(column, row)
+  require has_no_losses(rows), cells.fits(rows.size - 1, rows.size - 1), cells.include(column, row)
   claim gain_in(rows, cells.left, cells.bottom, cells.right, cells.top)
     >= gain_at(rows, column + 1, row + 1)
 
