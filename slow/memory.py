@@ -52,10 +52,14 @@ for columns, refused_line in [(16_384, None), (16_385, 1)]:
     check(["load wide.csv"], [64], refused_line)
 
 # These towns are so crowded that a quote charts them whole, with the largest charts that fit.
-for memory, side in [(4 * MEGABYTE, 240), (64 * MEGABYTE, 1_000)]:
+for megabytes, side in [(4, 240), (4, 399), (16, 817), (64, 1_000), (64, 1_654)]:
     shutil.rmtree("db")
     write_sites(400_000, "home", side)
-    check([LOAD, "quote sites.csv --width 10 --height 10"], [memory])
+    check([LOAD, "quote sites.csv --width 10 --height 10"], [megabytes * MEGABYTE])
+
+# So are these, whose charts are as thin as can be, or have room for little but the rectangle.
+for shape in ["--width 0 --height 60000", "--width 60000 --height 0", "--width 1200 --height 1200"]:
+    check([f"quote sites.csv {shape}"], [64 * MEGABYTE])
 
 # Long rows are held whole, but only a few at a time.
 shutil.rmtree("db")

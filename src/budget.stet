@@ -7,11 +7,12 @@ pub type Positive = Int where it >= 1
 pub type FanOut = Int where it >= 2
 
 pub data Budget {
-  block_bytes: Positive,    // What a spool holds before it writes to its file.
-  fan_out: FanOut,          // How many spools are written or merged side by side.
-  sort_bytes: Positive,     // What a sorter holds before it saves a run.
-  strip_columns: Positive,  // How many columns are swept at once.
-  grid_side: grid.Side,     // The most regions that the grid has each way, or positions in a chart.
+  block_bytes: Positive,      // What a spool holds before it writes to its file.
+  fan_out: FanOut,            // How many spools are written or merged side by side.
+  sort_bytes: Positive,       // What a sorter holds before it saves a run.
+  strip_columns: Positive,    // How many columns are swept at once.
+  grid_side: grid.Side,       // The most regions that the grid has each way.
+  chart_positions: Positive,  // The most that a chart has.
 }
 
 pub fn Budget.of(memory: Memory) -> Budget {
@@ -21,6 +22,7 @@ pub fn Budget.of(memory: Memory) -> Budget {
     sort_bytes: memory / 8,
     strip_columns: min(memory / 256, 16 * 1024),  // A wider strip's tree outgrows the CPU's cache.
     grid_side: min((memory / 64).isqrt(), 2048),  // Each placement visits every region.
+    chart_positions: memory / 24,                 // Each takes up to 12 bytes.
   }
 }
 
@@ -30,3 +32,8 @@ pub fn Budget.merge_bytes(self) -> Int { 2 * @fan_out * @block_bytes }
 // The longest row that a load accepts. It's a sixteenth of the memory, since a dozen copies of long
 // rows may be held at once.
 pub fn Budget.row_bytes(self) -> Size { (@sort_bytes / 2).clamp(128 * 1024, Size.largest()) }
+
+// Each row and each column also has lists of its own, which take as much as a few positions.
+pub fn Budget.has_room_for_chart(self, columns: Int, rows: Int) -> Bool {
+  (columns + 8) * (rows + 8) <= @chart_positions
+}

@@ -103,50 +103,5 @@ pub fn Chart.at(self, right: Int, top: Int) -> Int {
   @totals[top - @patch.bottom][right - @patch.left]
 }
 
-// The placement covers the spot, and wins against each position before this one that does too.
-spec fn Chart.is_worst_until(
-  self,
-  worst: Placement,
-  spot: Point,
-  next_right: Int,
-  next_top: Int,
-) -> Bool {
-  area = worst.area
-  area.right - area.left == @shape.width
-    and area.top - area.bottom == @shape.height
-    and covers(@shape, area.right, area.top, spot)
-    and worst.total == @shows(area.right, area.top)
-    and (area.top < next_top or (area.top == next_top and area.right <= next_right))
-    and every right: Int {
-      every top: Int {
-        if covers(@shape, right, top, spot)
-            and (top < next_top or (top == next_top and right < next_right)) {
-          wins_ties = top < area.top or (top == area.top and right < area.right)
-          @shows(right, top) < worst.total or (@shows(right, top) == worst.total and not wins_ties)
-        }
-      }
-    }
-}
-
-// Of several, this is the lowest, and of those the leftmost. The patch has to have every position
-// that covers the spot.
-pub fn Chart.worst_covering(self, spot: Point) -> Placement {
-  claim if @is_valid(:value) and @patch.surrounds(spot, @shape) {
-    is_worst_covering(result, spot, @points, @shape)
-  }
-
-  corners = @shape.corners_covering(spot)
-  var worst = Placement { area: @shape.with_corner(spot.x, spot.y), total: @at(spot.x, spot.y) }
-  for top in corners.bottom..corners.top + 1 {
-    for right in corners.left..corners.right + 1 {
-      invariant @is_worst_until(worst, spot, right, top)
-
-      total = @at(right, top)
-      if total > worst.total {
-        worst = Placement { area: @shape.with_corner(right, top), total }
-      }
-    }
-  }
-
-  worst
-}
+// The totals of one row's positions, from left to right.
+pub fn Chart.row(self, row: Size) -> [Int] { @totals[row][..@patch.columns] }

@@ -6,7 +6,7 @@ import ./spool { Scratch }
 
 with Fs, Disk, FileInfo, FileControl = FakeDisk.new()
 
-test "a chart has the model's totals, counts and worst placement" (
+test "a chart has the model's totals and counts" (
   spot: SmallPoint,
   sites: List<SmallPoint>,
   size: SmallShape,
@@ -22,6 +22,4 @@ test "a chart has the model's totals, counts and worst placement" (
       expect counts.at(right, top) == points.count(point => model.is_inside(point, area))
     }
   }
-
-  expect values.worst_covering(spot.point()) == model.worst_covering(spot.point(), points, shape)
 }

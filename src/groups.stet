@@ -12,6 +12,7 @@ import ./geometry { Area, Placement, Point, Shape }
 import ./site { Site }
 import ./sorter { Sortable, Sorter }
 import ./spool { Record, Scratch, Spool, reads_back }
+import ./survey { Survey }
 
 // Some proposed sites, and at least the points that could share a rectangle with one of them. The
 // values in the book have to add up to an Int, and so do today's.
@@ -75,7 +76,7 @@ pub fn rows_for(scratch: Scratch, shape: Shape, take whole: Group) -> Spool<Row>
         rows_stay_right(group, before, rows.records, book, today, shape)
       }
     } else if group.patch_to_chart(scratch, shape, extent) is some(patch) {
-      group.chart_in(shape, patch, edit rows)
+      group.chart_in(scratch, shape, patch, edit rows)
       proof if reads_back() {
         rows_stay_right(group, before, rows.records, book, today, shape)
       }
@@ -223,32 +224,46 @@ const positions_per_point = 100
 fn Group.patch_to_chart(self, scratch: Scratch, shape: Shape, extent: Area) -> Patch? {
   columns = extent.right - extent.left + shape.width + 1
   rows = extent.top - extent.bottom + shape.height + 1
-  if max(columns, rows) > scratch.budget.grid_side { return none }
+  if max(columns, rows) > survey.max_side { return none }
+  if not scratch.budget.has_room_for_chart(columns, rows) { return none }
   if columns * rows > positions_per_point * @book.size { return none }
   Patch { left: extent.left, bottom: extent.bottom, columns, rows }
 }
 
-fn Group.chart_in(self, shape: Shape, patch: Patch, edit rows: Sorter<Row>) {
+fn Group.chart_in(self, scratch: Scratch, shape: Shape, patch: Patch, edit rows: Sorter<Row>) {
   spec surrounds_all = every site in @proposed.records { patch.surrounds(site.point(), shape) }
   claim if succeeds and reads_back() and (old rows).is_valid() { rows.is_valid() }
   claim if succeeds and reads_back() and surrounds_all {
     @adds_rows(old rows.records, rows.records, @proposed.records, shape)
   }
 
-  totals = Chart(shape, patch, @book, :value)
-  counts = Chart(shape, patch, @book, :count)
+  // Only one chart is held at a time, so that each can be large.
+  counted =
+    with_counts(scratch, @placed_in(scratch, shape, patch), Chart(shape, patch, @book, :count))
   todays = Chart(shape, patch, @today, :value)
-  for site in @proposed.reader() {
-    invariant _rest.records() == @proposed.records
-    invariant if reads_back() and (old rows).is_valid() { rows.is_valid() }
-    invariant if reads_back() and surrounds_all {
-      @adds_rows(old rows.records, rows.records, @proposed.records[.._rest.done()], shape)
-    }
-
-    placement = totals.worst_covering(site.point())
-    Area { right, top, .. } = placement.area
-    rows.push(Row { site, placement, today: todays.at(right, top), sites: counts.at(right, top) })
+  for row in counted.reader() {
+    rows.push(Row { ..row, today: todays.at(row.placement.area.right, row.placement.area.top) })
   }
+}
+
+// The group's rows, as yet with nothing but their placements.
+fn Group.placed_in(self, scratch: Scratch, shape: Shape, patch: Patch) -> Spool<Row> {
+  totals = Survey(Chart(shape, patch, @book, :value))
+  var placed = Spool<Row>(scratch)
+  for site in @proposed.reader() {
+    placed.push(Row { site, placement: totals.worst_covering(site.point()), today: 0, sites: 0 })
+  }
+
+  placed
+}
+
+fn with_counts(scratch: Scratch, placed: Spool<Row>, counts: Chart) -> Spool<Row> {
+  var counted = Spool<Row>(scratch)
+  for row in placed.reader() {
+    counted.push(Row { ..row, sites: counts.at(row.placement.area.right, row.placement.area.top) })
+  }
+
+  counted
 }
 
 pub Row is Record {

@@ -76,7 +76,15 @@ test "a failing disk may stop the work, but can't change a row" {
   var rng = random.new(1)
   (offered, stored) = (crowd(edit rng, 3), crowd(edit rng, 6))
   shape = Shape { width: 5, height: 5 }
-  limits = Budget { block_bytes: 64, fan_out: 2, sort_bytes: 96, strip_columns: 3, grid_side: 2 }
+  limits = Budget {
+    block_bytes: 64,
+    fan_out: 2,
+    sort_bytes: 96,
+    strip_columns: 3,
+    grid_side: 2,
+    chart_positions: 1,
+  }
+
   simulate(() => {
     scratch = Scratch { folder: ".", budget: limits }
     rows = find(offered, stored, shape, scratch) catch io.Error(_) { return }

@@ -9,6 +9,7 @@ pub data TinyBudget {
   sort_bytes: ByteCount,
   strip_columns: Few,
   grid_side: Few,
+  chart_positions: ByteCount,
 }
 
 type ByteCount = Int where 1 <= it <= 200
@@ -22,6 +23,7 @@ pub fn TinyBudget.scratch(self) -> Scratch {
     sort_bytes: @sort_bytes,
     strip_columns: @strip_columns,
     grid_side: @grid_side,
+    chart_positions: @chart_positions,
   }
 
   Scratch { folder: ".", budget }

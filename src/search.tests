@@ -44,7 +44,15 @@ test "a failing disk may stop a search, but can't change its answer" {
   points = List.filled_by(8, n => Point { x: n - 4, y: n * n % 5, value: n + 1 })
   shape = Shape { width: 3, height: 2 }
   expected = model.placements(points, shape, 2)
-  limits = Budget { block_bytes: 64, fan_out: 2, sort_bytes: 96, strip_columns: 3, grid_side: 2 }
+  limits = Budget {
+    block_bytes: 64,
+    fan_out: 2,
+    sort_bytes: 96,
+    strip_columns: 3,
+    grid_side: 2,
+    chart_positions: 1,
+  }
+
   simulate(() => {
     findings = find(points, shape, 2, limits) catch io.Error(_) { return }
     expect placements_of(findings) == expected

@@ -19,3 +19,7 @@ check([LOAD, SMALL, WHOLE_MAP, QUOTE, "list", "remove P7"], [MEMORY])
 # That only shows something if these sites would take more when nothing holds them back.
 for arguments in [LOAD, SMALL, WHOLE_MAP, QUOTE]:
     assert peak_of(arguments, 1024 * MEGABYTE) > MEMORY + OVERHEAD, arguments
+
+# This town is so crowded that a quote charts it whole, with the largest chart that fits.
+write_sites(150_000, "home", side=817)
+check(["quote sites.csv --width 10 --height 10"], [16 * MEGABYTE])
