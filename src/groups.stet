@@ -216,18 +216,36 @@ fn value_and_count_at(points: Spool<Point>, shape: Shape, right: Int, top: Int) 
   (value, count)
 }
 
-// Sweeping a point takes about as long as charting this many positions.
-const positions_per_point = 100
-
-// Has all the positions that cover any of the group's sites. It's none if its charts wouldn't fit
-// in memory, or if there are so few points that sweeping would be quicker.
+// Has all the positions that cover any of the group's sites. It's none if a chart of them wouldn't
+// fit in memory, or if it would be quicker to sweep at each of their spots.
 fn Group.patch_to_chart(self, scratch: Scratch, shape: Shape, extent: Area) -> Patch? {
   columns = extent.right - extent.left + shape.width + 1
   rows = extent.top - extent.bottom + shape.height + 1
   if max(columns, rows) > survey.max_side { return none }
   if not scratch.budget.has_room_for_chart(columns, rows) { return none }
-  if columns * rows > positions_per_point * @book.size { return none }
+
+  // A sweep takes the points within reach of its spot. This supposes that they're spread evenly.
+  spot_reach = (2 * shape.width + 1) * (2 * shape.height + 1)
+  group_reach = (columns + shape.width) * (rows + shape.height)
+  points = i128(@book.size) * spot_reach / group_reach
+  sweeps = columns * rows / (positions_per_sweep + positions_per_point * Int(points))
+  if not has_more_spots_than(@proposed, sweeps) { return none }
   Patch { left: extent.left, bottom: extent.bottom, columns, rows }
+}
+
+// How many positions could be charted in the time that a sweep takes to start, and for each point.
+const positions_per_sweep = 500
+const positions_per_point = 25
+
+fn has_more_spots_than(sites: Spool<Site>, count: Int) -> Bool {
+  if sites.size <= count { return false }
+  var spots = Set<(Int, Int)>()
+  for site in sites.reader() {
+    _ = spots.add((site.x, site.y))
+    if spots.size > count { return true }
+  }
+
+  false
 }
 
 fn Group.chart_in(self, scratch: Scratch, shape: Shape, patch: Patch, edit rows: Sorter<Row>) {

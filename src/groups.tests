@@ -111,3 +111,18 @@ test "a chart holds the largest total too, at the edge of the map" {
   expect find(offered, stored, shape, Scratch { folder: ".", budget: Budget.of(1 << 20) })
     == modeled_rows(offered, stored, shape)
 }
+
+test "a group is charted for its many spots, and not for many sites on a few" {
+  scratch = Scratch { folder: ".", budget: Budget.of(64 << 20) }
+  (spots, is_charted) = each((4, false), (900, true))
+  points = List.filled_by(900, n => Point { x: n % spots % 30, y: n % spots / 30, value: 1 })
+  group = Group {
+    proposed: spool_of(scratch, sites_at(points)),
+    book: spool_of(scratch, points),
+    today: Spool<Point>(scratch),
+  }
+
+  extent = extent_of(group.proposed) else panic("it has sites")
+  patch = group.patch_to_chart(scratch, Shape { width: 800, height: 800 }, extent)
+  expect (patch is not none) == is_charted
+}
