@@ -34,8 +34,10 @@ pub type Chart {
   pub readonly points: ProofOnly<List<Point>>,
 }
 
+pub spec fn Chart.cell(self, column: Int, row: Int) -> Int { number_at(@totals, column, row) }
+
 pub spec fn Chart.shows(self, right: Int, top: Int) -> Int {
-  number_at(@totals, right - @patch.left, top - @patch.bottom)
+  @cell(right - @patch.left, top - @patch.bottom)
 }
 
 // This holds if the points read back.
@@ -104,4 +106,9 @@ pub fn Chart.at(self, right: Int, top: Int) -> Int {
 }
 
 // The totals of one row's positions, from left to right.
-pub fn Chart.row(self, row: Size) -> [Int] { @totals[row][..@patch.columns] }
+pub fn Chart.row(self, row: Size) -> [Int] {
+  claim result.size == @patch.columns
+  claim every column, total in result { total == @cell(column, row) }
+
+  @totals[row][..@patch.columns]
+}

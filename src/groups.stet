@@ -256,19 +256,33 @@ fn Group.chart_in(self, scratch: Scratch, shape: Shape, patch: Patch, edit rows:
   }
 
   // Only one chart is held at a time, so that each can be large.
-  counted =
-    with_counts(scratch, @placed_in(scratch, shape, patch), Chart(shape, patch, @book, :count))
+  placed = @placed_in(scratch, shape, patch)
+  counted = with_counts(scratch, placed, Chart(shape, patch, @book, :count))
   todays = Chart(shape, patch, @today, :value)
   for row in counted.reader() {
-    rows.push(Row { ..row, today: todays.at(row.placement.area.right, row.placement.area.top) })
+    invariant _rest.records() == counted.records
+    invariant if reads_back() and (old rows).is_valid() { rows.is_valid() }
+    invariant if reads_back() and surrounds_all {
+      @adds_rows(old rows.records, rows.records, @proposed.records[.._rest.done()], shape)
+    }
+
+    Area { right, top, .. } = row.placement.area
+    rows.push(Row { ..row, today: todays.at(right, top) })
   }
 }
 
 // The group's rows, as yet with nothing but their placements.
 fn Group.placed_in(self, scratch: Scratch, shape: Shape, patch: Patch) -> Spool<Row> {
+  claim if succeeds and reads_back() {
+    result.size == @proposed.size and @are_placed(result.records, shape, patch)
+  }
+
   totals = Survey(Chart(shape, patch, @book, :value))
   var placed = Spool<Row>(scratch)
   for site in @proposed.reader() {
+    invariant _rest.records() == @proposed.records and placed.size == _rest.done()
+    invariant if reads_back() { @are_placed(placed.records, shape, patch) }
+
     placed.push(Row { site, placement: totals.worst_covering(site.point()), today: 0, sites: 0 })
   }
 
@@ -276,9 +290,17 @@ fn Group.placed_in(self, scratch: Scratch, shape: Shape, patch: Patch) -> Spool<
 }
 
 fn with_counts(scratch: Scratch, placed: Spool<Row>, counts: Chart) -> Spool<Row> {
+  claim if succeeds and reads_back() {
+    result.size == placed.size and are_counted(result.records, placed.records, counts)
+  }
+
   var counted = Spool<Row>(scratch)
   for row in placed.reader() {
-    counted.push(Row { ..row, sites: counts.at(row.placement.area.right, row.placement.area.top) })
+    invariant _rest.records() == placed.records and counted.size == _rest.done()
+    invariant if reads_back() { are_counted(counted.records, placed.records, counts) }
+
+    Area { right, top, .. } = row.placement.area
+    counted.push(Row { ..row, sites: counts.at(right, top) })
   }
 
   counted

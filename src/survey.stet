@@ -3,6 +3,8 @@
 //
 // The positions that cover a spot are a box of the chart. A window slides along each row to find
 // the worst in that row of every box, and then up each column to find the worst of those.
+part proofs/survey
+
 import ./chart { Chart }
 import ./coverage { is_worst_covering }
 import ./geometry { Placement, Point }
@@ -20,22 +22,32 @@ spec fn is_first_highest(line: [Int], at: Int, first: Int, last: Int) -> Bool {
 // For each window from `start` to `start + span` that fits in the line, where its highest number
 // is.
 fn first_highests(line: [Int], span: Size) -> List<u16> {
+  require span < line.size <= max_side
   claim result.size == line.size - span
   claim every start, at in result { is_first_highest(line, at, start, start + span) }
 
-  var highests = List<u16>(), first = 0
-  highests.grow_to(line.size - span, 0)
+  var highests = List.filled(line.size - span, u16(0)), first: Size = 0
   while first < highests.size {
+    invariant highests.size == line.size - span and are_found_until(line, highests, span, first)
+
     // All the windows that start from `first` to `middle` include `middle`, so each is a part that
     // ends there and a part that starts there.
     middle = first + span
     var before = middle, after = middle
     for start in reverse first..middle + 1 {
+      invariant highests.size == line.size - span and are_found_until(line, highests, span, first)
+      invariant is_first_highest(line, before, min(start, middle), middle)
+      invariant are_half_found(line, highests, start, middle)
+
       if line[start] >= line[before] { before = start }
       if start < highests.size { highests[start] = u16(before) }
     }
 
     for start in first..min(middle + 1, highests.size) {
+      invariant highests.size == line.size - span and are_found_until(line, highests, span, start)
+      invariant is_first_highest(line, after, middle, max(start + span - 1, middle))
+      invariant are_half_found(line, highests, start, middle)
+
       if line[start + span] > line[after] { after = start + span }
       if line[after] > line[highests[start]] { highests[start] = u16(after) }
     }
@@ -52,17 +64,35 @@ pub type Survey {
   rights: List<List<u16>>,  // By row and then by a spot's column, the worst column in that row.
   tops: List<List<u16>>,    // By a spot's column and then by its row, the worst of those rows.
 }
+  claim @rights.size == @chart.patch.rows and are_worst_columns(@chart, @rights)
+  claim @tops.size >= @chart.patch.columns - @chart.shape.width
+  claim are_worst_rows(@chart, @rights, @tops)
 
 pub fn Survey.new(take chart: Chart) -> Survey {
+  claim identical(result.chart, old chart)
+
   (patch, shape) = (chart.patch, chart.shape)
   var rights = List<List<u16>>(), tops = List<List<u16>>()
-  for row in 0..patch.rows { rights.push(first_highests(chart.row(row), shape.width)) }
+  for row in 0..patch.rows {
+    invariant rights.size == row and are_worst_columns(chart, rights)
+
+    rights.push(first_highests(chart.row(row), shape.width))
+  }
+
   for column in 0..patch.columns - shape.width {
-    worst_in_rows = List.filled_by(patch.rows, row => chart.row(row)[rights[row][column]])
-    tops.push(first_highests(worst_in_rows, shape.height))
+    invariant tops.size == column and are_worst_rows(chart, rights, tops)
+
+    tops.push(first_highests(worst_in_each_row(chart, rights, column), shape.height))
   }
 
   Survey { chart, rights, tops }
+}
+
+fn worst_in_each_row(chart: Chart, rights: [List<u16>], column: Size) -> List<Int> {
+  claim result.size == rights.size
+  claim every row, total in result { total == chart.cell(entry(rights, row, column), row) }
+
+  List.filled_by(rights.size, row => chart.row(row)[rights[row][column]])
 }
 
 // Of several, this is the lowest, and of those the leftmost. The chart has to have every position

@@ -72,3 +72,22 @@ proof fn rows_stay_right(
   require every row in before { row.is_right(book, today, shape) }
   claim every row in after { row.is_right(book, today, shape) }
 }
+
+// These are the rows of the group's first sites, and their placements are right.
+spec fn Group.are_placed(self, rows: [Row], shape: Shape, patch: Patch) -> Bool {
+  rows.size <= @proposed.records.size and every index, row in rows {
+    row.site == @proposed.records[index]
+      and if patch.surrounds(row.site.point(), shape) {
+        is_worst_covering(row.placement, row.site.point(), @book.records, shape)
+      }
+  }
+}
+
+// These are the first of the placed rows, each with the chart's count.
+spec fn are_counted(rows: [Row], placed: [Row], counts: Chart) -> Bool {
+  rows.size <= placed.size and every index, row in rows {
+    row.site == placed[index].site
+      and row.placement == placed[index].placement
+      and row.sites == counts.shows(row.placement.area.right, row.placement.area.top)
+  }
+}
