@@ -73,6 +73,7 @@ pub fn Turn.save<E>(
   fill: fn(fn(Site) fails TooMuchValue | io.Error) fails E | TooMuchValue | io.Error,
 ) {
   claim before PendingFile.commit_unsynced(_) { last Turn.is_replaced(_) returned false }
+  claim if PendingFile.commit_unsynced returned _ { succeeds or fails Unconfirmed }
 
   var may_be_made = false
   file_changes.with_uncommitted_file_in(@folder, @name, SaveOptions { mode: 0o666 }, draft => {
