@@ -71,8 +71,9 @@ None.
   flag, such as `--multiline`, changes nothing.
 - Changes wait their turn. A search doesn't wait, and sees the store as it was when it began. If
   another program overwrites the store's file meanwhile, the search reports it as damaged.
-- A change whose store is moved, removed or replaced by hand is refused, even if the store that it
-  read is still somewhere. One that's only waiting for its turn goes on with the new store.
+- A change whose store is moved, removed or replaced by hand is refused with 2, even if the store
+  that it read is still somewhere, or it's an offer that was over the limit there. One that's only
+  waiting for its turn goes on with the new store.
 - A quote sees the store as it is once the offer has been read. With `--accept` it's a change, and
   keeps its turn from before it looks at the store until the offer is loaded or turned down. It
   doesn't keep it while it reads the offer or prints the report.

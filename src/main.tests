@@ -905,6 +905,32 @@ test "whenever a store is replaced, a change goes into the one that it read, or 
   })
 }
 
+test "an offer isn't turned down for a store that was replaced while it was being quoted"
+    with scenarios {
+  command = "current quote changes.csv --width 40 --height 30 --limit 1000 --accept"
+  with_town(() => {
+    (turned_down, _) = undisturbed(command, town)
+    expect turned_down.exit_code == 4
+
+    var exit_codes = List<Int>()
+    for operation in 1..Int.max_value() {
+      reset_stores(town)
+      (result, some(_)) = sim.pause_at_file_operation(
+        operation,
+        1m,
+        () => run_command(command),
+        _ => Replacement.moved_backup.make(),
+      ) else break
+
+      exit_codes.push(result.exit_code)
+    }
+
+    // The backup came either before the store was opened, or after.
+    exit_codes.dedup()
+    expect exit_codes == [0, 2]
+  })
+}
+
 test "a change that's waiting for its turn goes on with a store that was put there meanwhile"
     with scenarios {
   with_town(() => {

@@ -129,7 +129,11 @@ pub fn Quote.accept(
     fail failure
   }
 
-  if not report.is_within(limit) { return (report, none) }
+  if not report.is_within(limit) {
+    turn.refuse_if_replaced()  // The offer might fit in the store that's there now.
+    return (report, none)
+  }
+
   proof if reads_back() { rows_show_safety(self, report, offer.sites.records, limit) }
   (report, store.load(turn, offer))
 }
