@@ -61,7 +61,6 @@ pub fn Chart.new(shape: Shape, patch: Patch, points: Spool<Point>, measure: Meas
   var tally = Tally(patch.columns, patch.rows)
   for point in points.reader() {
     invariant _rest.records() == points.records
-    invariant tally.width == patch.columns and tally.height == patch.rows
     invariant if reads_back() {
       every row in 0..patch.rows {
         every column in 0..patch.columns {

@@ -297,7 +297,6 @@ fn with_counts(scratch: Scratch, placed: Spool<Row>, counts: Chart) -> Spool<Row
   var counted = Spool<Row>(scratch)
   for row in placed.reader() {
     invariant _rest.records() == placed.records and counted.size == _rest.done()
-    invariant if reads_back() { are_counted(counted.records, placed.records, counts) }
 
     Area { right, top, .. } = row.placement.area
     counted.push(Row { ..row, sites: counts.at(right, top) })

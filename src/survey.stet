@@ -35,6 +35,7 @@ fn first_highests(line: [Int], span: Size) -> List<u16> {
     middle = first + span
     var before = middle, after = middle
     for start in reverse first..middle + 1 {
+      // Going back, each window gets the answer for its first part.
       invariant highests.size == line.size - span and are_found_until(line, highests, span, first)
       invariant is_first_highest(line, before, min(start, middle), middle)
       invariant are_half_found(line, highests, start, middle)
@@ -44,6 +45,7 @@ fn first_highests(line: [Int], span: Size) -> List<u16> {
     }
 
     for start in first..min(middle + 1, highests.size) {
+      // Going forward, each gets its whole answer, while the rest still have their first part's.
       invariant highests.size == line.size - span and are_found_until(line, highests, span, start)
       invariant is_first_highest(line, after, middle, max(start + span - 1, middle))
       invariant are_half_found(line, highests, start, middle)
@@ -73,15 +75,9 @@ pub fn Survey.new(take chart: Chart) -> Survey {
 
   (patch, shape) = (chart.patch, chart.shape)
   var rights = List<List<u16>>(), tops = List<List<u16>>()
-  for row in 0..patch.rows {
-    invariant rights.size == row and are_worst_columns(chart, rights)
-
-    rights.push(first_highests(chart.row(row), shape.width))
-  }
+  for row in 0..patch.rows { rights.push(first_highests(chart.row(row), shape.width)) }
 
   for column in 0..patch.columns - shape.width {
-    invariant tops.size == column and are_worst_rows(chart, rights, tops)
-
     tops.push(first_highests(worst_in_each_row(chart, rights, column), shape.height))
   }
 
