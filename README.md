@@ -46,8 +46,9 @@ The last command prints:
   rows under that option,** without a warning: two `"` marks make one cell of everything between
   them. So compare the count that it prints with the number of sites that you expect. If an id or a
   kind has a line break, what `list` prints needs `--multiline` to load again.
-- The `kind` column is optional, but `load` and `quote` refuse a file without one if it would replace
-  a stored site that has a kind. To clear a site's kind, leave its cell in that column empty.
+- The `kind` column is optional, but `load` and `quote` refuse a file without one if it would
+  replace a stored site that has a kind. To clear a site's kind, leave its cell in that column
+  empty.
 - `list`, `worst` and `quote` take the filters `--kind KIND` (which can be repeated),
   `--min-value N`, `--max-value N` and `--within LEFT,BOTTOM,RIGHT,TOP`. They refuse a kind that no
   site has in the store, or in a quote's FILE, whatever the other filters say. `--kind ''` asks for
@@ -61,7 +62,7 @@ The last command prints:
   just then is lost. To rule that out, take a turn: `flock STORE mv backup/sites STORE/sites`.
 - It exits with 1 if the data or a kind is refused or there's no store, 2 for a wrong option, a file
   that can't be read or written or a store that was replaced, 3 for a damaged file, and 4 for an
-  offer that's over the limit. After any of those, the store's sites are as they were. **101 means
+  offer that's over the limit. None of those has changed any store's sites. **101 means
   that a change may have been made:** the disk failed as it was put in place, or its message or
   report couldn't be printed. A panic gives 101 too.
 
@@ -119,7 +120,8 @@ With the store above, that prints this, and exits with 4 since the inn's area wo
 **What makes a quote slow** is many proposed sites that each have many others within a rectangle's
 width and height of them. Each such neighborhood is swept by itself, at a few million sites a
 second. Crowded neighbors share the work instead if the rectangle is small, which means under about
-1,000 units each way with the default memory, or 32 with the least. So a larger rectangle, a finer
+1,000 units each way with the default memory, or 32 with the least. Shared work goes by the area
+that they're spread over, at about 50,000,000 square units a second. So a larger rectangle, a finer
 unit or less memory can each cost a lot. Against 5,000,000 stored sites:
 
 | Offer | Rectangle | Time |
@@ -128,7 +130,19 @@ unit or less memory can each cost a lot. Against 5,000,000 stored sites:
 | 1,000 sites, in 40 dense towns | 400 by 400, with `--memory 64K` | 23 s |
 | The same | 2,000 by 2,000 | 31 s |
 | 1,000,000 sites, spread evenly | 400 by 400 | 9 s |
+| 1,000,000 sites, in 40 dense towns | 400 by 400 | 18 s |
 | Any | The whole map | 2.5 s for each site |
+
+Against an empty store:
+
+| Offer | Rectangle | Time |
+|-|-|-|
+| 300,000 sites on 100 spots, 20 apart | 800 by 800 | Under 1 s |
+| 1,000,000 sites on a lattice, 5 apart | Up to 1,000 by 1,000 | 2 to 4 s |
+| The same | 1,400 by 1,400 | 15 s |
+| The same | 1,600 by 1,600 | Minutes, unless you raise `--memory` |
+| 1,000,000 sites, scattered over 20,000 by 20,000 | 800 by 800 | 14 s |
+| The same, over 40,000 by 40,000 | 800 by 800 | 37 s |
 
 ## How it works
 
@@ -144,7 +158,8 @@ unit or less memory can each cost a lot. Against 5,000,000 stored sites:
 A quote halves the proposed sites again and again by where they are, and each half keeps only the
 sites within its reach (src/groups.stet). At a single spot, it runs the same sweep over those
 (src/covering.stet). In a small, crowded area, it adds up every position once for all the proposed
-sites there (src/chart.stet).
+sites there (src/chart.stet), and slides a window over those totals to find each site's worst
+(src/survey.stet).
 
 With ten million sites and the default memory, a load took 6 s. One placement took 2 to 8 s where
 the sites were in towns, and 14 to 20 s where they were spread evenly, which leaves the grid little
@@ -155,7 +170,7 @@ load sites in batches.
 
 The proofs hold for any sites and any memory, within these limits:
 - They start at the sites that were read, and stop before the answer is printed. Reading your
-  options and files, taking every site from the store, saving it and printing are only tested.
+  options and files, taking every site from the store, what's saved and printing are only tested.
 - They assume that whatever is set aside in a scratch file, or its buffer, reads back unchanged.
 - They don't show that a command finishes, or that it never fails or panics.
 
@@ -179,7 +194,7 @@ The main claims are on `Query.run` in src/query.stet, and src/coverage.stet defi
 
 **Proved of `quote`:**
 - Each proposed site that passes the filters has just one row, and there are no other rows. The
-  number that's left unchecked is just how many fail them.
+  count of unchecked sites is just how many fail them.
 - A row's placement covers its site, and `total`, `sites` and `today` are just what it covers. No
   placement that covers that site covers more. Of equal ones, it's the lowest and then the leftmost.
 - It saves the store only with `--accept`, and only if every row is within the limit. Then no
@@ -189,6 +204,12 @@ The main claims are on `Query.run` in src/query.stet, and src/coverage.stet defi
 It's only tested that an offer within the limit does end up in the store, and that the book is the
 very store that results. The claims are on `Quote.run` and `Quote.accept` in src/quote.stet, and on
 `quote_offer` in src/main.stet.
+
+**Proved of saving a change** (`Turn.save` in src/turn.stet):
+- The new file is renamed into place only if the latest check for a replaced store found none. That
+  the check notices each replacement is only tested.
+- Once that rename has succeeded, the save can only fail by saying that the change may have been
+  made. The exit code is only tested.
 
 **Checked on every run of `worst`,** which panics before it prints its report if a check fails:
 - The sites within each placement are added up afresh from the store, each up to any cap, and have
@@ -202,9 +223,12 @@ very store that results. The claims are on `Quote.run` and `Quote.accept` in src
   text. Whole reports are compared with independent references on small generated maps, on a thin
   map of 300,000 sites, and on 80,000 that are spread both ways: in towns, with a far outlier, and
   evenly. Reports with a cap are compared on the small maps and the thin one.
-- A quote's text, the order of its rows, `room` and its exit code. Whole quotes, and the stores that
-  they leave, are compared with a model on small generated maps. Some rows are compared with an
-  independent reference, for an offer of 2,000 sites and for 1,000 against 5,000,000.
+- A quote's text and messages, the order of its rows, `room` and its exit code. Whole quotes, and
+  the stores that they leave, are compared with a model on small generated maps. Some rows are
+  compared with an independent reference, for an offer of 2,000 sites and for 1,000 against
+  5,000,000.
+- That large, crowded offers take seconds, in several layouts and with rectangles of up to 1,000
+  each way.
 - That of two offers that each fit but together don't, only one is accepted.
 - That each line after the header that isn't blank gives one site, if a load without `--multiline`
   succeeds.
@@ -212,7 +236,7 @@ very store that results. The claims are on `Quote.run` and `Quote.accept` in src
 - That a kind is refused just if no stored site has it, nor for a quote any proposed one.
 - That each command stays within `--memory` plus 4 MB, measured from 64K to 64M on 400,000 sites.
   That's also measured on the longest rows that a load accepts, and on broken input whose rows run
-  together. That test is slow/memory.py, which is run by hand, since it takes over a minute. The
+  together. That test is slow/memory.py, which is run by hand, since it takes about a minute. The
   everyday tests have a short form of it, test/memory.py. Both need GNU time, and the program that
   `stet build` makes. A development build is about 2 MB larger and can fail them.
 - That the grid dismisses anything.

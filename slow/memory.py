@@ -1,8 +1,8 @@
 #!/usr/bin/env python3
 """Measures the most memory that each command holds, and compares that with --memory.
 
-It takes over a minute, so the gate doesn't run it. Run it in an empty folder, with the full path of
-the built program in PROGRAM.
+It takes about a minute, so the gate doesn't run it. Run it in an empty folder, with the full path
+of the built program in PROGRAM.
 """
 import os
 import shutil

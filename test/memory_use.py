@@ -16,7 +16,8 @@ QUOTE = f"quote sites.csv --width 30000 --height 30000 --accept --limit {2**63 -
 
 def has_gnu_time():
     """A child of a script would start with the script's own peak, so a small program has to ask."""
-    return shutil.which("time") and subprocess.run(["time", "-f%M", "-opeak", "true"]).returncode == 0
+    trial = ["time", "-f%M", "-opeak", "true"]
+    return shutil.which("time") and subprocess.run(trial).returncode == 0
 
 
 def peak_of(arguments, memory, refused_line=None):
