@@ -219,6 +219,10 @@ fn value_and_count_at(points: Spool<Point>, shape: Shape, right: Int, top: Int) 
 // Has all the positions that cover any of the group's sites. It's none if a chart of them wouldn't
 // fit in memory, or if it would be quicker to sweep at each of their spots.
 fn Group.patch_to_chart(self, scratch: Scratch, shape: Shape, extent: Area) -> Patch? {
+  claim if succeeds and result is some(patch) and are_all_in(@proposed.records, extent) {
+    every site in @proposed.records { patch.surrounds(site.point(), shape) }
+  }
+
   columns = extent.right - extent.left + shape.width + 1
   rows = extent.top - extent.bottom + shape.height + 1
   if max(columns, rows) > survey.max_side { return none }
