@@ -21,15 +21,36 @@ const town = """
 
   """
 
-const changes = "id,x,y,value,kind\nmanor,51,50,900,home\ninn,0,0,70,shop\n"
+// Runs a test's commands on a machine that has these files, and no store yet.
+fn with_machine(files: [(Str, [u8])] = [], scene: fn()) {
+  scenarios.run(main, autostart: false, files: files, () => scene())
+}
 
-// Runs a test's commands on a machine whose store, db, has the town in it.
-fn with_town(scene: fn()) {
-  files = [("town.csv", town.bytes), ("changes.csv", changes.bytes)]
-  scenarios.run(main, autostart: false, files: files, () => {
-    expect run_command("db load town.csv") == printed("added 5, replaced 0\n")
+// Runs them once these sites, which take a line each, have been loaded into the store `db`.
+fn with_store(sites: Str, files: [(Str, [u8])] = [], scene: fn()) {
+  with_machine(files, () => {
+    expect run_command("db load -", input: sites)
+      == printed("added {sites.lines().size - 1}, replaced 0\n")
     scene()
   })
+}
+
+fn store_bytes() -> List<u8> {
+  read_file_bytes("db/sites") else panic("the store was loaded")
+}
+
+// Flips a bit of the store's last site. The file still opens, so only a command that reads as far
+// as that site's block can notice.
+fn damage_last_site() {
+  closing_block_bytes = 16  // The sites are followed by an empty block, which is only a header.
+  var saved = store_bytes()
+  saved[saved.size - closing_block_bytes - 1] ^= 1
+  write_file("db/sites", saved)
+}
+
+// Enough sites to fill several of the store's blocks.
+fn bulky_rows(id_prefix: Str) -> Text {
+  List.filled_by(100, index => "{id_prefix}{index},0,0,1,{"k".repeat(2000)}\n").join("")
 }
 
 fn printed(text: Str) -> CommandResult { CommandResult { stdout: text } }
@@ -37,6 +58,12 @@ fn printed(text: Str) -> CommandResult { CommandResult { stdout: text } }
 fn failed(exit_code: Int, message: Str) -> CommandResult {
   CommandResult { exit_code, stderr: "crowded: {message}\n" }
 }
+
+fn no_store() -> CommandResult {
+  failed(1, "there's no store in that folder, so load some sites first")
+}
+
+fn damaged() -> CommandResult { failed(3, "\"db/sites\" is damaged") }
 
 fn runs_on(line: Int) -> CommandResult {
   advice = "check for ditto marks, or use --multiline"
@@ -46,7 +73,8 @@ fn runs_on(line: Int) -> CommandResult {
 fn no_such_kind(kind: Str) -> CommandResult { failed(1, "no site has the kind \"{kind}\"") }
 
 test "loading a file again changes nothing" with scenarios {
-  with_town(() => {
+  with_machine([("town.csv", town.bytes)], () => {
+    expect run_command("db load town.csv") == printed("added 5, replaced 0\n")
     expect run_command("db load town.csv") == printed("added 0, replaced 5\n")
     expect run_command("db list") == printed(town)
   })
@@ -54,7 +82,7 @@ test "loading a file again changes nothing" with scenarios {
 
 test "a CR LF inside quotes is kept, so a list loads back as the same sites" with scenarios {
   input = site_csv.header + "\"unit 1\r\r\nmill\",1,2,3,\"shop\r\nand home\"\n"
-  scenarios.run(main, autostart: false, () => {
+  with_machine(() => {
     expect run_command("db load --multiline -", input: input) == printed("added 1, replaced 0\n")
     expect run_command("db load --multiline -", input: run_command("db list").stdout)
       == printed("added 0, replaced 1\n")
@@ -65,7 +93,7 @@ test "a CR LF inside quotes is kept, so a list loads back as the same sites" wit
 type SmallId = Int where 0 <= it <= 9
 
 test "the store agrees with a plain map" (loads: [List<(SmallId, u8)>; 3]) with scenarios {
-  scenarios.run(main, autostart: false, () => {
+  with_machine(() => {
     var stored = Map<Int, Text>()
     for pairs in loads {
       rows = Map.of(pairs, ((id, value)) => (Int(id), "{id},1,2,{value},\n"))
@@ -79,7 +107,7 @@ test "the store agrees with a plain map" (loads: [List<(SmallId, u8)>; 3]) with 
 }
 
 test "a load that's refused changes nothing" with scenarios {
-  with_town(() => {
+  with_store(town, () => {
     start = "id,x,y,value\nnew,1,1,1\n"
     expect run_command("db load -", input: start + "odd,1,1,-5\n")
       == failed(1, "line 3: the value has to be a whole number from 0 to 2^63 - 1")
@@ -104,7 +132,7 @@ test "ditto marks refuse the load, and don't lose the sites between them" with s
 
     """
 
-  with_town(() => {
+  with_store(town, () => {
     expect run_command("db load -", input: input) == runs_on(3)
     expect run_command("db list") == printed(town)
   })
@@ -113,7 +141,7 @@ test "ditto marks refuse the load, and don't lose the sites between them" with s
 test "a row that's too long for the memory loads with more" with scenarios {
   input = site_csv.header + "long,1,1,1," + "k".repeat(128 * 1024) + "\n"
   advice = "check its quotes and line endings, or raise --memory"
-  with_town(() => {
+  with_store(town, () => {
     expect run_command("db load - --memory 2M", input: input)
       == failed(1, "line 2: the row is too long: {advice}")
     expect run_command("db list") == printed(town)
@@ -124,7 +152,7 @@ test "a row that's too long for the memory loads with more" with scenarios {
 }
 
 test "sites are removed together or not at all" with scenarios {
-  with_town(() => {
+  with_store(town, () => {
     expect run_command("db remove barn castle") == failed(1, "no site has the id castle")
     expect run_command("db list") == printed(town)
     expect run_command("db remove mill barn bakery mill cottage") == printed("removed 4\n")
@@ -135,19 +163,18 @@ test "sites are removed together or not at all" with scenarios {
 }
 
 test "a missing or damaged store gives no answer" with scenarios {
-  with_town(() => {
-    expect run_command("elsewhere " + each("list", "remove barn"))
-      == failed(1, "there's no store in that folder, so load some sites first")
-    saved = read_file_bytes("db/sites") else panic("the town was loaded")
+  with_store(town, change_files, () => {
+    expect run_command("elsewhere " + each("list", "remove barn")) == no_store()
+    saved = store_bytes()
     write_file("db/sites", saved[..saved.size - 1])
     for command in ["list", "load changes.csv", "remove barn", "worst --width 1 --height 1"] {
-      expect run_command("db {command}") == failed(3, "\"db/sites\" is damaged")
+      expect run_command("db {command}") == damaged()
     }
   })
 }
 
 test "the worst placement comes with its sites, and further ones follow" with scenarios {
-  with_town(() => {
+  with_store(town, () => {
     expect run_command("db worst --width 10 --height 10 -n 2") == printed("""
       placement 1: total 600, sites 3, x 10 to 20, y 4 to 14
       id,x,y,value,kind
@@ -177,7 +204,7 @@ fn listed_ids(filter: Str) -> Text {
 }
 
 test "a site has to pass every filter, and their limits are inclusive" with scenarios {
-  with_town(() => {
+  with_store(town, () => {
     expect listed_ids("--kind shop") == "bakery mill"
     expect listed_ids("--kind farm --kind home") == "barn cottage manor"
     expect listed_ids("--min-value 400") == "barn manor"
@@ -188,7 +215,7 @@ test "a site has to pass every filter, and their limits are inclusive" with scen
 }
 
 test "a site that's filtered out is neither counted nor listed" with scenarios {
-  with_town(() => {
+  with_store(town, () => {
     expect run_command("db worst --width 10 --height 10 --kind shop") == printed("""
       placement 1: total 400, sites 2, x 10 to 20, y 0 to 10
       id,x,y,value,kind
@@ -214,7 +241,7 @@ test "a site that's filtered out is neither counted nor listed" with scenarios {
 
 test "a misspelt kind is refused, even beside one that matches" with scenarios {
   command = each("list", "worst --width 10 --height 10")
-  with_town(() => {
+  with_store(town, () => {
     expect run_command("db {command} --kind shop --kind hmoe") == no_such_kind("hmoe")
   })
 }
@@ -263,8 +290,7 @@ test "there's an answer just if the store has every kind that's named" (
 
   unknown = named.first_where(kind => not stored.any(((had, _)) => had == kind))
   kinds = shlex.join(named.flat_map(kind => ["--kind", kind.label]))
-  scenarios.run(main, autostart: false, () => {
-    expect run_command("db load -", input: input).exit_code == 0
+  with_store(input, () => {
     for (command, answer) in [("list", list), ("worst --width 0 --height 0", report)] {
       expect run_command("db {command} {kinds} {other.arguments}")
         == if unknown is some(kind) { no_such_kind(kind.label) } else { printed(answer) }
@@ -273,19 +299,15 @@ test "there's an answer just if the store has every kind that's named" (
 }
 
 test "a kind is looked for to the end of the store, and damage there comes first" with scenarios {
-  rows = List.filled_by(100, index => "{index},0,0,1,{"k".repeat(2000)}\n")  // Several blocks.
-  input = site_csv.header + "!,0,0,1,first\n" + rows.join("") + "z,0,0,1,last\n"
+  input = site_csv.header + "!,0,0,1,first\n" + bulky_rows("") + "z,0,0,1,last\n"
   command = each("list", "worst --width 1 --height 1")
-  scenarios.run(main, autostart: false, () => {
-    expect run_command("db load -", input: input).exit_code == 0
+  with_store(input, () => {
     expect run_command("db {command} --kind last --kind first").stdout
       .ends_with(site_csv.header + "!,0,0,1,first\nz,0,0,1,last\n")
 
-    var saved = read_file_bytes("db/sites") else panic("it was loaded")
-    saved[saved.size - 20] ^= 1
-    write_file("db/sites", saved)
+    damage_last_site()
     for kind in ["first", "last", "castle"] {
-      expect run_command("db {command} --kind {kind}") == failed(3, "\"db/sites\" is damaged")
+      expect run_command("db {command} --kind {kind}") == damaged()
     }
   })
 }
@@ -295,7 +317,7 @@ test "refused loads add no kinds, and addresses on several lines load if asked" 
   addresses =
     "id,x,y,value,address\r\n" + "m,2,2,400,\"1 High St\r\nLeeds\"\r\nn,3,3,800,\"2, Low St\"\r\n"
   worst = "db worst --width 10 --height 10"
-  scenarios.run(main, autostart: false, () => {
+  with_machine(() => {
     expect run_command("db load -", input: sites + "c,50,50,0,\"barn, \"\"old\"\"\"\n")
       == printed("added 3, replaced 0\n")
     expect run_command("db load -", input: addresses) == runs_on(2)
@@ -321,7 +343,7 @@ test "a no-break space around a heading or a cell is dropped like any other" wit
     ("kind", "mill,\u{a0}20,10\u{a0},100\u{a0},shop"),
   )
 
-  with_town(() => {
+  with_store(town, () => {
     expect run_command("db load -", input: "id,x,y,value,{heading}\n{row}\n")
       == printed("added 0, replaced 1\n")
     expect run_command("db worst --width 10 --height 10 --kind shop --summary")
@@ -337,7 +359,7 @@ test "a second limit never silently replaces the first" with scenarios {
   )
 
   command = each("list", "worst --width 10 --height 10")
-  with_town(() => {
+  with_store(town, () => {
     expect run_command("db {command} {option} {values[0]} {option} {values[1]}")
       == failed(2, "{option} was given twice (see --help)")
   })
@@ -370,7 +392,7 @@ fn numbered_row(index: Int, point: Point) -> Text {
 fn expect_modeled_report(points: [Point], shape: Shape) {
   rows = List.filled_by(points.size, index => numbered_row(index, points[index]))
   input = "id,x,y,value,kind\n" + rows.reversed().join("")
-  scenarios.run(main, autostart: false, () => {
+  with_machine(() => {
     expect run_command("db load - --memory 64K", input: input).exit_code == 0
     expect run_command("db worst --width {shape.width} --height {shape.height} -n 3 --memory 64K")
       == printed(modeled_report(points, shape, 3))
@@ -398,7 +420,7 @@ test "options out of range are refused" with scenarios {
     "--width 1 --height 1 --memory 63K",
   )
 
-  with_town(() => {
+  with_store(town, () => {
     result = run_command("db worst {options}")
     expect result.exit_code == 2 and result.stdout == ""
   })
@@ -417,12 +439,11 @@ const reinsured = """
   """
 
 // Whatever the scene does with a cap, it has to leave the store's file as it was.
-fn with_reinsured(scene: fn()) {
-  scenarios.run(main, autostart: false, () => {
-    expect run_command("db load -", input: reinsured) == printed("added 7, replaced 0\n")
-    saved = read_file_bytes("db/sites") else panic("it was loaded")
+fn with_unchanging_store(sites: Str, scene: fn()) {
+  with_store(sites, () => {
+    before = store_bytes()
     scene()
-    expect read_file_bytes("db/sites") == saved
+    expect store_bytes() == before
   })
 }
 
@@ -431,7 +452,7 @@ fn worst_10_by_10(options: Str) -> CommandResult {
 }
 
 test "a cap is for each site, and can move the worst placement" with scenarios {
-  with_reinsured(() => {
+  with_unchanging_store(reinsured, () => {
     expect worst_10_by_10("--cap 300 -n 4 --summary") == printed("""
       placement 1: total 750, sites 3, x 10 to 20, y 4 to 14
       placement 2: total 600, sites 2, x 40 to 50, y 40 to 50
@@ -458,7 +479,7 @@ test "a cap is for each site, and can move the worst placement" with scenarios {
 }
 
 test "the filters go by a site's full value, whatever the cap" with scenarios {
-  with_reinsured(() => {
+  with_unchanging_store(reinsured, () => {
     expect worst_10_by_10("--cap 300 --min-value 350 -n 2 --summary") == printed("""
       placement 1: total 300, sites 1, x 40 to 50, y 40 to 50
       placement 2: total 300, sites 1, x 90 to 100, y 90 to 100
@@ -470,7 +491,7 @@ test "the filters go by a site's full value, whatever the cap" with scenarios {
 }
 
 test "a site above the cap is listed at the cap, so the rows add up to the total" with scenarios {
-  with_reinsured(() => {
+  with_unchanging_store(reinsured, () => {
     expect worst_10_by_10("--cap 300 --kind office") == printed("""
       placement 1: total 350, sites 2, x 95 to 105, y 90 to 100
       id,x,y,value,kind
@@ -484,7 +505,7 @@ test "a site above the cap is listed at the cap, so the rows add up to the total
 }
 
 test "only worst takes a cap, and only one that's in range" with scenarios {
-  with_reinsured(() => {
+  with_unchanging_store(reinsured, () => {
     for cap in ["-1", "9223372036854775808", "1.5", "1e3", "1,000", "''", "", "1 --cap 1"] {
       result = worst_10_by_10("--cap {cap}")
       expect result.exit_code == 2 and result.stdout == "" and result.stderr.contains("--cap")
@@ -517,8 +538,7 @@ test "a capped report is the model's for the sites that pass, with edited values
   }
 
   search = "db worst --width {size.width} --height {size.height} -n 3 --memory 64K"
-  scenarios.run(main, autostart: false, () => {
-    expect run_command("db load -", input: input).exit_code == 0
+  with_store(input, () => {
     expect run_command("{search} --cap {cap} --min-value {least} --max-value {most}")
       == printed(modeled_report(edited, size.shape(), 3))
   })
@@ -536,13 +556,6 @@ const portfolio = """
 
 const quote_header = "id,total,today,sites,left,bottom,right,top"
 
-fn with_portfolio(scene: fn()) {
-  scenarios.run(main, autostart: false, () => {
-    expect run_command("db load -", input: portfolio) == printed("added 5, replaced 0\n")
-    scene()
-  })
-}
-
 fn quoted(options: Str, rows: Str) -> CommandResult {
   run_command("db quote - --width 10 --height 10 {options}", input: site_csv.header + rows)
 }
@@ -553,7 +566,7 @@ fn leaving_unchecked(count: Int, result: CommandResult) -> CommandResult {
 }
 
 test "each proposed site gets the worst placement that covers it" with scenarios {
-  with_portfolio(() => {
+  with_store(portfolio, () => {
     write_file("offer.csv", site_csv.header + "z,500,500,0,home\np,5,5,50,shop\nn,95,95,0,farm\n")
     expect run_command("db quote offer.csv --width 10 --height 10") == printed("""
       {quote_header}
@@ -568,7 +581,7 @@ test "each proposed site gets the worst placement that covers it" with scenarios
 }
 
 test "a kind is known to a quote if the store or the offer has it" with scenarios {
-  with_portfolio(() => {
+  with_store(portfolio, () => {
     offer = "d,0,0,7,mill\n"  // It replaces the only farm.
     expect quoted("--kind mill", offer) == printed("{quote_header}\nd,7,0,1,-10,-10,0,0\n")
     expect quoted("--kind farm", offer) == leaving_unchecked(1, printed("{quote_header}\n"))
@@ -586,7 +599,7 @@ test "a quote refuses what a load would, even among sites that are filtered out"
     "id,x,y,value\nvault,1,1,9223372036854775000\n",
   )
 
-  with_portfolio(() => {
+  with_store(portfolio, () => {
     refusal = run_command("db load -", input: input)
     expect refusal.exit_code == 1 and refusal.stdout == ""
     expect run_command("db quote - --width 1 --height 1 --max-value 0", input: input) == refusal
@@ -594,7 +607,7 @@ test "a quote refuses what a load would, even among sites that are filtered out"
 }
 
 test "a quote reads what a load would" with scenarios {
-  with_portfolio(() => {
+  with_store(portfolio, () => {
     expect quoted("--multiline", "\"two\nlines\",50,50,5,\n")
       == printed("{quote_header}\n\"two\nlines\",5,0,1,40,40,50,50\n")
 
@@ -607,20 +620,19 @@ test "a quote reads what a load would" with scenarios {
 
 test "a quote needs a sound store, which may be empty" with scenarios {
   long = site_csv.header + List.filled_by(500, index => "{index},0,0,1,\n").join("")
-  with_portfolio(() => {
+  with_store(portfolio, () => {
     options = each("", "--limit 0 --accept")
     expect run_command("elsewhere quote - --width 1 --height 1 --memory 64K {options}", input: long)
-      == failed(1, "there's no store in that folder, so load some sites first")
+      == no_store()
     expect read_file_bytes("elsewhere/sites") is none
 
-    var saved = read_file_bytes("db/sites") else panic("it was loaded")
     expect run_command("db remove a b c d e").exit_code == 0
     expect quoted("", "p,5,5,50,\n") == printed("{quote_header}\np,50,0,1,-5,-5,5,5\n")
 
-    saved[saved.size - 20] ^= 1
-    write_file("db/sites", saved)
+    expect run_command("db load -", input: portfolio).exit_code == 0
+    damage_last_site()
     expect quoted(options + each("", " --kind mill", " --kind castle"), each("", "p,5,5,50,mill\n"))
-      == failed(3, "\"db/sites\" is damaged")
+      == damaged()
   })
 }
 
@@ -630,7 +642,7 @@ fn over_limit(report: Str) -> CommandResult {
 
 test "a total may equal the limit, and areas that no row covers don't matter" with scenarios {
   start = "{quote_header},room\np,350,300,4,0,-5,10,5"
-  with_portfolio(() => {
+  with_store(portfolio, () => {
     expect quoted("--limit 350", "p,5,5,50,\n") == printed("{start},0\n")
     expect quoted("--limit 349", "p,5,5,50,\n") == over_limit("{start},-1\n")
     expect quoted("--limit 9223372036854775807", "p,5,5,50,\n")
@@ -645,14 +657,14 @@ test "a total may equal the limit, and areas that no row covers don't matter" wi
 
 test "a proposed site that's filtered out still replaces the stored one" with scenarios {
   offer = "m,12,3,70,mill\nc,20,0,250,farm\ns,11,1,900,shop\n"
-  with_portfolio(() => {
+  with_store(portfolio, () => {
     expect quoted("--kind home --kind mill --limit 269", offer)
       == leaving_unchecked(2, over_limit("{quote_header},room\nm,270,200,3,2,-7,12,3,-1\n"))
   })
 }
 
 test "a refusal comes before the limit" with scenarios {
-  with_portfolio(() => {
+  with_store(portfolio, () => {
     expect quoted("--limit 0", "twice,1,1,5,\nother,2,2,5,\ntwice,3,3,5,\n")
       == failed(1, "the id twice is in the input more than once")
     expect quoted("--limit 0 --kind shop --kind hmoe", "p,5,5,50,shop\n") == no_such_kind("hmoe")
@@ -661,7 +673,7 @@ test "a refusal comes before the limit" with scenarios {
 
 test "an offer is loaded whole if every row is within the limit, or else not at all"
     with scenarios {
-  with_portfolio(() => {
+  with_store(portfolio, () => {
     too_much = "\"r, annex\",25,5,40,shop\nb,95,100,200,home\nq,15,0,10,shop\n"
     expect quoted("--accept --limit 300", too_much) == over_limit("""
       {quote_header},room
@@ -740,8 +752,7 @@ test "the quote is the model's, and so is the store that it leaves" (
   (before, offer) = (by_id(stored), by_id(offered))
   expected = modeled_quote(before, offer, size.shape(), least, limit)
   options = "--width {size.width} --height {size.height} --min-value {least} --limit {limit}"
-  scenarios.run(main, autostart: false, () => {
-    expect run_command("db load -", input: csv_of(before)).exit_code == 0
+  with_store(csv_of(before), () => {
     expect run_command("db quote - {options}", input: csv_of(offer)) == expected
     expect run_command("db list") == printed(csv_of(before))
 
@@ -757,6 +768,12 @@ test "the quote is the model's, and so is the store that it leaves" (
   })
 }
 
+// The files that the changes below read.
+const change_files: List<(Str, [u8])> = [
+  ("town.csv", town.bytes),
+  ("changes.csv", "id,x,y,value,kind\nmanor,51,50,900,home\ninn,0,0,70,shop\n".bytes),
+]
+
 table Change | arguments: Str {
   load       | "db load changes.csv"
   reload     | "db load town.csv"
@@ -766,24 +783,26 @@ table Change | arguments: Str {
 
 test "whatever fails, a change happens completely or not at all" with scenarios {
   change = each(Change.all)
-  with_town(() => check_all_or_nothing(change.arguments, reads: ["db list"]))
+  with_store(town, change_files, () => check_all_or_nothing(change.arguments, reads: ["db list"]))
 }
 
 test "so does the load that makes a store" with scenarios {
-  with_town(() => check_all_or_nothing("new load town.csv", reads: ["new list"]))
+  with_store(town, change_files, () => check_all_or_nothing("new load town.csv", reads: [
+    "new list",
+  ]))
 }
 
 test "two commands at once act as if one ran after the other" with scenarios {
   commands =
     Change.all.map(change => change.arguments) + ["db list", "db worst --width 10 --height 10 -n 9"]
   (first, second) = (each(commands), each(commands))
-  with_town(() => check_concurrent(first, second, reads: ["db list"]))
+  with_store(town, change_files, () => check_concurrent(first, second, reads: ["db list"]))
 }
 
 test "of two offers that each fit but together don't, only one is accepted" with scenarios {
   accept = "db quote - --width 10 --height 10 --limit 1100 --accept"
   (first, second) = (site_csv.header + "m,95,95,60,\n", site_csv.header + "n,99,99,60,\n")
-  with_portfolio(() => {
+  with_store(portfolio, () => {
     if each(true, false) {
       check_concurrent(accept, accept, reads: ["db list"], first_input: first, second_input: second)
     } else {
@@ -795,7 +814,7 @@ test "of two offers that each fit but together don't, only one is accepted" with
 
 test "an accepted offer doesn't overwrite next year's store when a link moves on" with scenarios {
   operation = each(1..=60)
-  with_town(() => {
+  with_store(town, change_files, () => {
     expect run_command("next load -", input: portfolio).exit_code == 0
     file_details.make_symlink("db", "current")
     (_, moved) = sim.pause_at_file_operation(
@@ -870,7 +889,7 @@ test "whenever a store is replaced, a change goes into the one that it read, or 
   command = "current" + change.arguments.trim_prefix("db")
   replacement = each(Replacement.all)
   refused = failed(2, "the store was replaced while this command ran, so nothing was changed")
-  with_town(() => {
+  with_store(town, change_files, () => {
     (_, old_as_it_was) = undisturbed("current list", sites)
     (as_if_first, old_changed) = undisturbed(command, sites)
     (as_if_last, new_changed) = undisturbed(command, backup)
@@ -908,7 +927,7 @@ test "whenever a store is replaced, a change goes into the one that it read, or 
 test "an offer isn't turned down for a store that was replaced while it was being quoted"
     with scenarios {
   command = "current quote changes.csv --width 40 --height 30 --limit 1000 --accept"
-  with_town(() => {
+  with_store(town, change_files, () => {
     (turned_down, _) = undisturbed(command, town)
     expect turned_down.exit_code == 4
 
@@ -933,7 +952,7 @@ test "an offer isn't turned down for a store that was replaced while it was bein
 
 test "a change that's waiting for its turn goes on with a store that was put there meanwhile"
     with scenarios {
-  with_town(() => {
+  with_store(town, change_files, () => {
     reset_stores(town)
     var lock: io.Lock? = io.lock("db/")
     (_, result) = tasks.all(
@@ -952,7 +971,7 @@ test "a change that's waiting for its turn goes on with a store that was put the
 }
 
 test "a store's file may be a link to another in its folder" with scenarios {
-  with_town(() => {
+  with_store(town, change_files, () => {
     io.make_folders("db/years")
     io.rename("db/sites", "db/years/2026")
     file_details.make_symlink("years/2026", "db/sites")
@@ -962,14 +981,14 @@ test "a store's file may be a link to another in its folder" with scenarios {
 }
 
 test "a change works on a disk that can't sync folders" with scenarios {
-  with_town(() => {
+  with_store(town, change_files, () => {
     scenarios.main_host().edit_disk(disk => { disk.can_sync_folders = false })
     expect run_command("db remove mill") == printed("removed 1\n")
   })
 }
 
 test "a change whose last sync fails doesn't pass for one that wasn't made" with scenarios {
-  with_town(() => {
+  with_store(town, change_files, () => {
     scenarios.main_host().edit_disk(disk => { disk.syncs_before_failure = 1 })
     result = run_command("db remove mill")
     expect run_command("db list") == printed(town.replace("mill,20,10,100,shop\n", ""))
@@ -985,7 +1004,7 @@ fn is_unconfirmed(result: CommandResult) -> Bool {
 
 test "whichever call the disk fails, the exit code tells the truth about the store" with scenarios {
   (change, sites) = each(Change.all.map(change => (change, some(town))) + [(Change.load, none)])
-  with_town(() => {
+  with_store(town, change_files, () => {
     (_, before) = undisturbed("db list", sites)
     (success, after) = undisturbed(change.arguments, sites)
     var false_alarms = 0
@@ -1013,7 +1032,7 @@ test "whichever call the disk fails, the exit code tells the truth about the sto
 
 test "a change that fills the disk exits with 2, and isn't made" with scenarios {
   change = each(Change.all)
-  with_town(() => {
+  with_store(town, change_files, () => {
     room = each(0, 20, 50)
     scenarios.main_host().edit_disk(disk => { disk.free_bytes = room })
     result = run_command(change.arguments)
@@ -1029,8 +1048,7 @@ fn needs_kinds(id: Str) -> CommandResult {
 test "a revaluation whose column is headed `type` doesn't wipe the kinds" with scenarios {
   stored = site_csv.header + "cottage,0,0,500,home\nvilla,1,1,100,home\n"
   revalued = "id,x,y,value,type\nvilla,1,1,120,home\nannex,2,2,30,home\ncottage,0,0,550,home\n"
-  scenarios.run(main, autostart: false, () => {
-    expect run_command("db load -", input: stored).exit_code == 0
+  with_store(stored, () => {
     expect run_command("db load -", input: revalued) == needs_kinds("cottage")
     expect run_command("db list") == printed(stored)
   })
@@ -1065,8 +1083,7 @@ test "a site loses its kind only to a row that has a kind cell" (
     for id, kind in file { rows[id] = "{id},0,0,2,{kind.cell}\n" }
   }
 
-  scenarios.run(main, autostart: false, () => {
-    expect run_command("db load -", input: kinds_csv(before, 1, true)).exit_code == 0
+  with_store(kinds_csv(before, 1, true), () => {
     result = run_command("db {intake.arguments}", input: kinds_csv(file, 2, has_column))
     expect run_command("db list") == printed(site_csv.header + rows.values().sorted().join(""))
     expect if at_risk.min() is some(id) {
@@ -1080,23 +1097,19 @@ test "a site loses its kind only to a row that has a kind cell" (
 test "a missing kind column comes after a bad row or damage, and before an unknown kind"
     with scenarios {
   command = "db " + each("load -", "quote - --width 1 --height 1 --kind mill --max-value 0")
-  rows = List.filled_by(100, index => "z{index},0,0,1,{"k".repeat(2000)}\n")  // Several blocks.
   file = "id,x,y,value\nb,0,0,1\n"
-  with_portfolio(() => {
-    expect run_command("db load -", input: site_csv.header + rows.join("")).exit_code == 0
+  with_store(portfolio + bulky_rows("z"), () => {
     expect run_command(command, input: file) == needs_kinds("b")
     expect run_command(command, input: file + ",0,0,1\n") == failed(1, "line 3: the id is empty")
 
-    var saved = read_file_bytes("db/sites") else panic("it was loaded")
-    saved[saved.size - 20] ^= 1
-    write_file("db/sites", saved)
-    expect run_command(command, input: file) == failed(3, "\"db/sites\" is damaged")
+    damage_last_site()
+    expect run_command(command, input: file) == damaged()
   })
 }
 
 test "a proposed site whose kind is mistyped doesn't slip past the limit in silence"
     with scenarios {
-  with_portfolio(() => {
+  with_store(portfolio, () => {
     expect quoted("--kind home --limit 600 --accept", "big,0,0,9000,Home\n") == CommandResult {
       stdout: "{quote_header},room\n",
       stderr: "added 1, replaced 0\nleft unchecked by the filters: 1\n",
@@ -1106,7 +1119,7 @@ test "a proposed site whose kind is mistyped doesn't slip past the limit in sile
 
 test "--within leaves out a stored site just outside its area, even from an accepted offer"
     with scenarios {
-  with_portfolio(() => {
+  with_store(portfolio, () => {
     expect quoted("--within 0,0,99,100 --limit 600 --accept", "edge,99,100,500,\n")
       == CommandResult {
         stdout: "{quote_header},room\nedge,500,0,1,89,90,99,100,100\n",
