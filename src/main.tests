@@ -1,17 +1,16 @@
 // These tests run the real main on a simulated machine.
-import server/scenarios {
-  CommandResult, check_all_or_nothing, check_concurrent, read_file_bytes, run_command, write_file,
-}
-
 import file_changes
 import file_details
 import shlex
 import sim
 import tasks
+import server/scenarios {
+  CommandResult, check_all_or_nothing, check_concurrent, read_file_bytes, run_command, write_file,
+}
 import ./geometry { Placement, Point }
 import ./model { SmallPoint, SmallShape }
 
-const town = """
+pub const town = """
   id,x,y,value,kind
   bakery,10,10,300,shop
   barn,90,80,450,farm
@@ -22,12 +21,12 @@ const town = """
   """
 
 // Runs a test's commands on a machine that has these files, and no store yet.
-fn with_machine(files: [(Str, [u8])] = [], scene: fn()) {
+pub fn with_machine(files: [(Str, [u8])] = [], scene: fn()) {
   scenarios.run(main, autostart: false, files: files, () => scene())
 }
 
 // Runs them once these sites, which take a line each, have been loaded into the store `db`.
-fn with_store(sites: Str, files: [(Str, [u8])] = [], scene: fn()) {
+pub fn with_store(sites: Str, files: [(Str, [u8])] = [], scene: fn()) {
   with_machine(files, () => {
     expect run_command("db load -", input: sites)
       == printed("added {sites.lines().size - 1}, replaced 0\n")
@@ -53,9 +52,9 @@ fn bulky_rows(id_prefix: Str) -> Text {
   List.filled_by(100, index => "{id_prefix}{index},0,0,1,{"k".repeat(2000)}\n").join("")
 }
 
-fn printed(text: Str) -> CommandResult { CommandResult { stdout: text } }
+pub fn printed(text: Str) -> CommandResult { CommandResult { stdout: text } }
 
-fn failed(exit_code: Int, message: Str) -> CommandResult {
+pub fn failed(exit_code: Int, message: Str) -> CommandResult {
   CommandResult { exit_code, stderr: "crowded: {message}\n" }
 }
 
@@ -65,102 +64,14 @@ fn no_store() -> CommandResult {
 
 fn damaged() -> CommandResult { failed(3, "\"db/sites\" is damaged") }
 
-fn runs_on(line: Int) -> CommandResult {
+pub fn runs_on(line: Int) -> CommandResult {
   advice = "check for ditto marks, or use --multiline"
   failed(1, "line {line}: a quote isn't closed on its line: {advice}")
 }
 
-fn no_such_kind(kind: Str) -> CommandResult { failed(1, "no site has the kind \"{kind}\"") }
+pub fn no_such_kind(kind: Str) -> CommandResult { failed(1, "no site has the kind \"{kind}\"") }
 
-test "loading a file again changes nothing" with scenarios {
-  with_machine([("town.csv", town.bytes)], () => {
-    expect run_command("db load town.csv") == printed("added 5, replaced 0\n")
-    expect run_command("db load town.csv") == printed("added 0, replaced 5\n")
-    expect run_command("db list") == printed(town)
-  })
-}
-
-test "a CR LF inside quotes is kept, so a list loads back as the same sites" with scenarios {
-  input = site_csv.header + "\"unit 1\r\r\nmill\",1,2,3,\"shop\r\nand home\"\n"
-  with_machine(() => {
-    expect run_command("db load --multiline -", input: input) == printed("added 1, replaced 0\n")
-    expect run_command("db load --multiline -", input: run_command("db list").stdout)
-      == printed("added 0, replaced 1\n")
-    expect run_command("db list") == printed(input)
-  })
-}
-
-type SmallId = Int where 0 <= it <= 9
-
-test "the store agrees with a plain map" (loads: [List<(SmallId, u8)>; 3]) with scenarios {
-  with_machine(() => {
-    var stored = Map<Int, Text>()
-    for pairs in loads {
-      rows = Map.of(pairs, ((id, value)) => (Int(id), "{id},1,2,{value},\n"))
-      replaced = rows.count((id, _) => stored.has(id))
-      expect run_command("db load -", input: site_csv.header + rows.values().join(""))
-        == printed("added {rows.size - replaced}, replaced {replaced}\n")
-      for id, row in rows { stored[id] = row }
-      expect run_command("db list") == printed(site_csv.header + stored.values().sorted().join(""))
-    }
-  })
-}
-
-test "a load that's refused changes nothing" with scenarios {
-  with_store(town, () => {
-    start = "id,x,y,value\nnew,1,1,1\n"
-    expect run_command("db load -", input: start + "odd,1,1,-5\n")
-      == failed(1, "line 3: the value has to be a whole number from 0 to 2^63 - 1")
-    expect run_command("db load --multiline -", input: start + "\"odd,1,1,5\n")
-      == failed(1, "line 3: a quote isn't closed")
-    expect run_command("db load -", input: start + "other,1,1,1\nnew,2,2,2\n")
-      == failed(1, "the id new is in the input more than once")
-    expect run_command("db load -", input: start + "vault,1,1,9223372036854775000\n")
-      == failed(1, "the sites' values would add up to more than 9223372036854775807")
-    expect run_command("db load lost.csv") == failed(2, "\"lost.csv\": no such file or folder")
-    expect run_command("db list") == printed(town)
-  })
-}
-
-test "ditto marks refuse the load, and don't lose the sites between them" with scenarios {
-  input = """
-    id,x,y,value,street
-    a,0,0,100,High St
-    b,1,1,200,"
-    c,2,2,400,"
-    d,3,3,800,Low St
-
-    """
-
-  with_store(town, () => {
-    expect run_command("db load -", input: input) == runs_on(3)
-    expect run_command("db list") == printed(town)
-  })
-}
-
-test "a row that's too long for the memory loads with more" with scenarios {
-  input = site_csv.header + "long,1,1,1," + "k".repeat(128 * 1024) + "\n"
-  advice = "check its quotes and line endings, or raise --memory"
-  with_store(town, () => {
-    expect run_command("db load - --memory 2M", input: input)
-      == failed(1, "line 2: the row is too long: {advice}")
-    expect run_command("db list") == printed(town)
-    expect run_command("db load - --memory 3M", input: input) == printed("added 1, replaced 0\n")
-    expect run_command("db worst --width 0 --height 0 --max-value 1 --memory 64K")
-      == printed("placement 1: total 1, sites 1, x 1 to 1, y 1 to 1\n" + input)
-  })
-}
-
-test "sites are removed together or not at all" with scenarios {
-  with_store(town, () => {
-    expect run_command("db remove barn castle") == failed(1, "no site has the id castle")
-    expect run_command("db list") == printed(town)
-    expect run_command("db remove mill barn bakery mill cottage") == printed("removed 4\n")
-    expect run_command("db list") == printed("id,x,y,value,kind\nmanor,50,50,400,home\n")
-    expect run_command("db remove manor") == printed("removed 1\n")
-    expect run_command("db list") == printed("id,x,y,value,kind\n")
-  })
-}
+pub type SmallId = Int where 0 <= it <= 9
 
 test "a missing or damaged store gives no answer" with scenarios {
   with_store(town, change_files, () => {
@@ -194,48 +105,6 @@ test "the worst placement comes with its sites, and further ones follow" with sc
       """)
     expect run_command("db worst --width 10 --height 10 --explain").stderr
       == "placement 1: kept 1 of 25 regions, swept 3 of 5 sites\n"
-  })
-}
-
-fn listed_ids(filter: Str) -> Text {
-  result = run_command("db list {filter}")
-  expect result.exit_code == 0
-  result.stdout.lines()[1..].map(row => row.cut(',').0).join(" ")
-}
-
-test "a site has to pass every filter, and their limits are inclusive" with scenarios {
-  with_store(town, () => {
-    expect listed_ids("--kind shop") == "bakery mill"
-    expect listed_ids("--kind farm --kind home") == "barn cottage manor"
-    expect listed_ids("--min-value 400") == "barn manor"
-    expect listed_ids("--max-value 200") == "cottage mill"
-    expect listed_ids("--within 12,10,50,50") == "cottage manor mill"
-    expect listed_ids("--within -5,-5,49,49 --kind home") == "cottage"
-  })
-}
-
-test "a site that's filtered out is neither counted nor listed" with scenarios {
-  with_store(town, () => {
-    expect run_command("db worst --width 10 --height 10 --kind shop") == printed("""
-      placement 1: total 400, sites 2, x 10 to 20, y 0 to 10
-      id,x,y,value,kind
-      bakery,10,10,300,shop
-      mill,20,10,100,shop
-
-      """)
-    expect run_command("db worst --width 10 --height 10 --min-value 200 --summary")
-      == printed("placement 1: total 500, sites 2, x 2 to 12, y 4 to 14\n")
-    expect run_command("db worst --width 40 --height 40 --kind shop --kind home --max-value 200")
-      == printed("""
-        placement 1: total 300, sites 2, x -20 to 20, y -26 to 14
-        id,x,y,value,kind
-        cottage,12,14,200,home
-        mill,20,10,100,shop
-
-        """)
-    expect run_command("db worst --width 10 --height 10 --kind farm --max-value 200")
-      == printed("no placement covers any value\n")
-    expect run_command("db worst --width 10 --height 10 --kind castle") == no_such_kind("castle")
   })
 }
 
@@ -335,36 +204,6 @@ test "refused loads add no kinds, and addresses on several lines load if asked" 
   })
 }
 
-test "a no-break space around a heading or a cell is dropped like any other" with scenarios {
-  (heading, row) = each(
-    ("kind\u{a0}", "mill,20,10,100,shop"),
-    ("kind", "mill,20,10,100,shop\u{a0}"),
-    ("kind", "\u{a0}mill,20,10,100,shop"),
-    ("kind", "mill,\u{a0}20,10\u{a0},100\u{a0},shop"),
-  )
-
-  with_store(town, () => {
-    expect run_command("db load -", input: "id,x,y,value,{heading}\n{row}\n")
-      == printed("added 0, replaced 1\n")
-    expect run_command("db worst --width 10 --height 10 --kind shop --summary")
-      == printed("placement 1: total 400, sites 2, x 10 to 20, y 0 to 10\n")
-  })
-}
-
-test "a second limit never silently replaces the first" with scenarios {
-  (option, values) = each(
-    ("--within", ["0,0,20,20", "80,70,90,80"]),
-    ("--min-value", ["400", "100"]),
-    ("--max-value", ["100", "400"]),
-  )
-
-  command = each("list", "worst --width 10 --height 10")
-  with_store(town, () => {
-    expect run_command("db {command} {option} {values[0]} {option} {values[1]}")
-      == failed(2, "{option} was given twice (see --help)")
-  })
-}
-
 // The whole output of `worst`, for sites whose ids are their positions in the list.
 fn modeled_report(points: [Point], shape: Shape, count: Int) -> Text {
   var is_taken = List.filled(points.size, false), sections = List<Text>()
@@ -447,7 +286,7 @@ fn with_unchanging_store(sites: Str, scene: fn()) {
   })
 }
 
-fn worst_10_by_10(options: Str) -> CommandResult {
+pub fn worst_10_by_10(options: Str) -> CommandResult {
   run_command("db worst --width 10 --height 10 {options}")
 }
 
@@ -544,7 +383,7 @@ test "a capped report is the model's for the sites that pass, with edited values
   })
 }
 
-const portfolio = """
+pub const portfolio = """
   id,x,y,value,kind
   a,0,0,100,shop
   b,10,0,200,home
@@ -554,13 +393,13 @@ const portfolio = """
 
   """
 
-const quote_header = "id,total,today,sites,left,bottom,right,top"
+pub const quote_header = "id,total,today,sites,left,bottom,right,top"
 
-fn quoted(options: Str, rows: Str) -> CommandResult {
+pub fn quoted(options: Str, rows: Str) -> CommandResult {
   run_command("db quote - --width 10 --height 10 {options}", input: site_csv.header + rows)
 }
 
-fn leaving_unchecked(count: Int, result: CommandResult) -> CommandResult {
+pub fn leaving_unchecked(count: Int, result: CommandResult) -> CommandResult {
   line = if count == 0 { "" } else { "left unchecked by the filters: {count}\n" }
   CommandResult { ..result, stderr: line + result.stderr }
 }
@@ -636,7 +475,7 @@ test "a quote needs a sound store, which may be empty" with scenarios {
   })
 }
 
-fn over_limit(report: Str) -> CommandResult {
+pub fn over_limit(report: Str) -> CommandResult {
   CommandResult { ..failed(4, "the offer is over the limit"), stdout: report }
 }
 
@@ -652,14 +491,6 @@ test "a total may equal the limit, and areas that no row covers don't matter" wi
       result = quoted("--limit {limit}", "p,5,5,50,\n")
       expect result.exit_code == 2 and result.stdout == ""
     }
-  })
-}
-
-test "a proposed site that's filtered out still replaces the stored one" with scenarios {
-  offer = "m,12,3,70,mill\nc,20,0,250,farm\ns,11,1,900,shop\n"
-  with_store(portfolio, () => {
-    expect quoted("--kind home --kind mill --limit 269", offer)
-      == leaving_unchecked(2, over_limit("{quote_header},room\nm,270,200,3,2,-7,12,3,-1\n"))
   })
 }
 
@@ -1104,28 +935,5 @@ test "a missing kind column comes after a bad row or damage, and before an unkno
 
     damage_last_site()
     expect run_command(command, input: file) == damaged()
-  })
-}
-
-test "a proposed site whose kind is mistyped doesn't slip past the limit in silence"
-    with scenarios {
-  with_store(portfolio, () => {
-    expect quoted("--kind home --limit 600 --accept", "big,0,0,9000,Home\n") == CommandResult {
-      stdout: "{quote_header},room\n",
-      stderr: "added 1, replaced 0\nleft unchecked by the filters: 1\n",
-    }
-  })
-}
-
-test "--within leaves out a stored site just outside its area, even from an accepted offer"
-    with scenarios {
-  with_store(portfolio, () => {
-    expect quoted("--within 0,0,99,100 --limit 600 --accept", "edge,99,100,500,\n")
-      == CommandResult {
-        stdout: "{quote_header},room\nedge,500,0,1,89,90,99,100,100\n",
-        stderr: "added 1, replaced 0\n",
-      }
-
-    expect worst_10_by_10("--summary").stdout.starts_with("placement 1: total 1500,")
   })
 }
