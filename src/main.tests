@@ -33,7 +33,7 @@ pub fn with_store(sites: Str, files: [(Str, [u8])] = [], scene: fn()) {
   })
 }
 
-fn store_bytes() -> List<u8> {
+pub fn store_bytes() -> List<u8> {
   read_file_bytes("db/sites") else panic("the store was loaded")
 }
 
@@ -83,209 +83,14 @@ test "a missing or damaged store gives no answer" with scenarios {
   })
 }
 
-test "the worst placement comes with its sites, and further ones follow" with scenarios {
-  with_store(town, () => {
-    expect run_command("db worst --width 10 --height 10 -n 2") == printed("""
-      placement 1: total 600, sites 3, x 10 to 20, y 4 to 14
-      id,x,y,value,kind
-      bakery,10,10,300,shop
-      cottage,12,14,200,home
-      mill,20,10,100,shop
-
-      placement 2: total 450, sites 1, x 80 to 90, y 70 to 80
-      id,x,y,value,kind
-      barn,90,80,450,farm
-
-      """)
-    expect run_command("db worst --width 40 --height 30 -n 9 --summary") == printed("""
-      placement 1: total 850, sites 2, x 50 to 90, y 50 to 80
-      placement 2: total 600, sites 3, x -20 to 20, y -16 to 14
-
-      """)
-    expect run_command("db worst --width 10 --height 10 --explain").stderr
-      == "placement 1: kept 1 of 25 regions, swept 3 of 5 sites\n"
-  })
-}
-
 pub type ZeroOrOne = Int where 0 <= it <= 1
 
-// The whole output of `worst`, for sites whose ids are their positions in the list.
-fn modeled_report(points: [Point], shape: Shape, count: Int) -> Text {
-  var is_taken = List.filled(points.size, false), sections = List<Text>()
-  for number, placement in model.placements(points, shape, count) {
-    area = placement.area
-    var rows = List<Text>()
-    for index, point in points {
-      if is_taken[index] or not model.is_inside(point, area) { continue }
-      is_taken[index] = true
-      rows.push(numbered_row(index, point))
-    }
-
-    heading = "placement {number + 1}: total {placement.total}, sites {rows.size}, "
-      + "x {area.left} to {area.right}, y {area.bottom} to {area.top}\n"
-    sections.push(heading + "id,x,y,value,kind\n" + rows.join(""))
-  }
-
-  if sections.is_empty() { "no placement covers any value\n" } else { sections.join("\n") }
-}
-
-fn numbered_row(index: Int, point: Point) -> Text {
+pub fn numbered_row(index: Int, point: Point) -> Text {
   "{index.zero_pad(5)},{point.x},{point.y},{point.value},\n"
-}
-
-fn expect_modeled_report(points: [Point], shape: Shape) {
-  rows = List.filled_by(points.size, index => numbered_row(index, points[index]))
-  input = "id,x,y,value,kind\n" + rows.reversed().join("")
-  with_machine(() => {
-    expect run_command("db load - --memory 64K", input: input).exit_code == 0
-    expect run_command("db worst --width {shape.width} --height {shape.height} -n 3 --memory 64K")
-      == printed(modeled_report(points, shape, 3))
-  })
-}
-
-test "the report is the model's" (sites: List<SmallPoint>, size: SmallShape) with scenarios {
-  expect_modeled_report(sites.map(each_site => each_site.point()), size.shape())
-}
-
-test "so is a report whose sites don't fit in memory" with scenarios {
-  points = List.filled_by(800, n => Point { x: n % 13 - 6, y: n * n % 11 - 5, value: n % 7 })
-  expect_modeled_report(points, Shape { width: 5, height: 4 })
-}
-
-test "options out of range are refused" with scenarios {
-  options = each(
-    "--width -1 --height 1",
-    "--width 1 --height 2000000000000000001",
-    "--width 1",
-    "--width 1 --height 1 --min-value 5 --max-value 4",
-    "--width 1 --height 1 --within 0,0,5",
-    "--width 1 --height 1 --within 6,0,5,5",
-    "--width 1 --height 1 -n 0",
-    "--width 1 --height 1 --memory 63K",
-  )
-
-  with_store(town, () => {
-    result = run_command("db worst {options}")
-    expect result.exit_code == 2 and result.stdout == ""
-  })
-}
-
-const reinsured = """
-  id,x,y,value,kind
-  tower,100,100,900,office
-  annex,105,100,50,office
-  h1,10,10,250,home
-  h2,12,14,200,home
-  h3,20,10,300,home
-  deli,50,50,400,shop
-  pub,50,50,300,shop
-
-  """
-
-// Whatever the scene does with a cap, it has to leave the store's file as it was.
-fn with_unchanging_store(sites: Str, scene: fn()) {
-  with_store(sites, () => {
-    before = store_bytes()
-    scene()
-    expect store_bytes() == before
-  })
 }
 
 pub fn worst_10_by_10(options: Str) -> CommandResult {
   run_command("db worst --width 10 --height 10 {options}")
-}
-
-test "a cap is for each site, and can move the worst placement" with scenarios {
-  with_unchanging_store(reinsured, () => {
-    expect worst_10_by_10("--cap 300 -n 4 --summary") == printed("""
-      placement 1: total 750, sites 3, x 10 to 20, y 4 to 14
-      placement 2: total 600, sites 2, x 40 to 50, y 40 to 50
-      placement 3: total 350, sites 2, x 95 to 105, y 90 to 100
-
-      """)
-    expect worst_10_by_10("--cap 300") == printed("""
-      placement 1: total 750, sites 3, x 10 to 20, y 4 to 14
-      id,x,y,value,kind
-      h1,10,10,250,home
-      h2,12,14,200,home
-      h3,20,10,300,home
-
-      """)
-    expect worst_10_by_10("--cap 0") == printed("no placement covers any value\n")
-    expect worst_10_by_10(each("", "--cap 900", "--cap 9223372036854775807")) == printed("""
-      placement 1: total 950, sites 2, x 95 to 105, y 90 to 100
-      id,x,y,value,kind
-      annex,105,100,50,office
-      tower,100,100,900,office
-
-      """)
-  })
-}
-
-test "the filters go by a site's full value, whatever the cap" with scenarios {
-  with_unchanging_store(reinsured, () => {
-    expect worst_10_by_10("--cap 300 --min-value 350 -n 2 --summary") == printed("""
-      placement 1: total 300, sites 1, x 40 to 50, y 40 to 50
-      placement 2: total 300, sites 1, x 90 to 100, y 90 to 100
-
-      """)
-    expect worst_10_by_10("--cap 100 --max-value 200 --summary")
-      == printed("placement 1: total 100, sites 1, x 2 to 12, y 4 to 14\n")
-  })
-}
-
-test "a site above the cap is listed at the cap, so the rows add up to the total" with scenarios {
-  with_unchanging_store(reinsured, () => {
-    expect worst_10_by_10("--cap 300 --kind office") == printed("""
-      placement 1: total 350, sites 2, x 95 to 105, y 90 to 100
-      id,x,y,value,kind
-      annex,105,100,50,office
-      tower,100,100,300,office
-
-      """)
-    expect run_command("db list --kind office")
-      == printed(site_csv.header + "annex,105,100,50,office\ntower,100,100,900,office\n")
-  })
-}
-
-test "only worst takes a cap, and only one that's in range" with scenarios {
-  with_unchanging_store(reinsured, () => {
-    for cap in ["-1", "9223372036854775808", "1.5", "1e3", "1,000", "''", "", "1 --cap 1"] {
-      result = worst_10_by_10("--cap {cap}")
-      expect result.exit_code == 2 and result.stdout == "" and result.stderr.contains("--cap")
-    }
-
-    for command in ["list", "load -", "remove tower", "quote - --width 1 --height 1"] {
-      result = run_command("db {command} --cap 300", input: reinsured)
-      expect result.exit_code == 2 and result.stdout == "" and result.stderr.contains("--cap")
-    }
-  })
-}
-
-type SmallValue = Int where 0 <= it <= 6
-
-test "a capped report is the model's for the sites that pass, with edited values" (
-  sites: List<SmallPoint>,
-  size: SmallShape,
-  cap: SmallValue,
-  limits: (SmallValue, SmallValue),
-) with scenarios {
-  (least, most) = (min(limits.0, limits.1), max(limits.0, limits.1))
-  var input = copy site_csv.header, edited = List<Point>()
-  for index, site in sites {
-    if least <= site.value <= most {
-      input.add(numbered_row(edited.size, site.point()))
-      edited.push(Point { x: site.x, y: site.y, value: min(site.value, cap) })
-    } else {
-      input.add(numbered_row(sites.size + index, site.point()))
-    }
-  }
-
-  search = "db worst --width {size.width} --height {size.height} -n 3 --memory 64K"
-  with_store(input, () => {
-    expect run_command("{search} --cap {cap} --min-value {least} --max-value {most}")
-      == printed(modeled_report(edited, size.shape(), 3))
-  })
 }
 
 pub const portfolio = """
