@@ -1,5 +1,4 @@
 // Kinds: naming one that no site has, and loading a file that has no column for them.
-// Few enough that a store often has one, and alike enough to be mistaken for each other.
 import shlex
 import server/scenarios { CommandResult, run_command }
 import /src/main {
@@ -8,6 +7,7 @@ import /src/main {
 }
 import /src/site_csv
 
+// Few enough that a store often has one, and alike enough to be mistaken for each other.
 table Kind | label: Str    | cell: Str {
   shop     | "shop"        | "shop"
   capital  | "Shop"        | "Shop"
