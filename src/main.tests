@@ -82,6 +82,10 @@ pub fn failed(exit_code: Int, message: Str) -> CommandResult {
   CommandResult { exit_code, stderr: "crowded: {message}\n" }
 }
 
+pub fn no_store() -> CommandResult {
+  failed(1, "there's no store in that folder, so load some sites first")
+}
+
 pub fn damaged() -> CommandResult { failed(3, "\"db/sites\" is damaged") }
 
 pub fn runs_on(line: Int) -> CommandResult {

@@ -1,14 +1,10 @@
 // A store that isn't there, or whose file is damaged.
-import server/scenarios { CommandResult, read_file_bytes, run_command, write_file }
+import server/scenarios { read_file_bytes, run_command, write_file }
 import /src/main {
-  damage_last_site, damaged, failed, portfolio, quoted, store_bytes, town, with_store,
+  damage_last_site, damaged, no_store, portfolio, quoted, store_bytes, town, with_store,
 }
 import /src/site_csv
 import ./changes { change_files }
-
-fn no_store() -> CommandResult {
-  failed(1, "there's no store in that folder, so load some sites first")
-}
 
 test "a missing or damaged store gives no answer" with scenarios {
   with_store(town, change_files, () => {
