@@ -1,8 +1,6 @@
 import system { FakeDisk }
-import ./budget { Budget }
 import ./model { SmallPoint, SmallShape }
-import ./samples { spool_of }
-import ./spool { Scratch }
+import ./samples { roomy, scratch_with, spool_of }
 
 with Fs, Disk, FileInfo, FileControl = FakeDisk.new()
 
@@ -12,7 +10,7 @@ test "a chart has the model's totals and counts" (
   size: SmallShape,
 ) {
   (points, shape) = (sites.map(site => site.point()), size.shape())
-  spooled = spool_of(Scratch { folder: ".", budget: Budget.of(1 << 20) }, points)
+  spooled = spool_of(scratch_with(roomy), points)
   patch = Patch { left: spot.x - 1, bottom: spot.y, columns: 7, rows: 8 }
   (values, counts) = (Chart(shape, patch, spooled, :value), Chart(shape, patch, spooled, :count))
   for top in patch.bottom..patch.bottom + patch.rows {

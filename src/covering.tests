@@ -1,12 +1,11 @@
 import system { FakeDisk }
-import ./budget { Budget }
 import ./model { SmallPoint, SmallShape }
-import ./samples { TinyBudget, spool_of }
+import ./samples { TinyBudget, roomy, scratch_with, spool_of }
 
 with Fs, Disk, FileInfo, FileControl = FakeDisk.new()
 
 fn find(spot: Point, points: [Point], shape: Shape) -> Placement {
-  scratch = Scratch { folder: ".", budget: Budget.of(1 << 20) }
+  scratch = scratch_with(roomy)
   worst_covering(scratch, shape, spot, spool_of(scratch, points))
 }
 

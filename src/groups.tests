@@ -4,7 +4,7 @@ import system { FakeDisk }
 import ./budget { Budget }
 import ./geometry { max_coordinate }
 import ./model { SmallPoint, SmallShape }
-import ./samples { TinyBudget, spool_of }
+import ./samples { TinyBudget, cramped, crowd, roomy, scratch_with, spool_of }
 
 with Fs, Disk, FileInfo, FileControl = FakeDisk.new()
 
@@ -53,41 +53,22 @@ test "the rows are the model's, whatever the budget" (
     == modeled_rows(offered, stored, size.shape())
 }
 
-fn crowd(edit rng: random.Rng, count: Int) -> List<Point> {
-  List.filled_by(count, _ => Point {
-    x: rng.below(13) - 6,
-    y: rng.below(13) - 6,
-    value: rng.below(3),
-  })
-}
-
-test "the same holds on a crowded map" (seed: u16, size: SmallShape, tiny: TinyBudget) {
+test "the rows are the model's on a crowded map" (seed: u16, size: SmallShape, tiny: TinyBudget) {
   var rng = random.new(seed)
   (offered, stored) = (crowd(edit rng, 10), crowd(edit rng, 40))
   expected = modeled_rows(offered, stored, size.shape())
   expect find(offered, stored, size.shape(), tiny.scratch()) == expected
 
   // With room for one chart of the whole map, nothing is swept.
-  expect find(offered, stored, size.shape(), Scratch { folder: ".", budget: Budget.of(1 << 20) })
-    == expected
+  expect find(offered, stored, size.shape(), scratch_with(roomy)) == expected
 }
 
 test "a failing disk may stop the work, but can't change a row" {
   var rng = random.new(1)
   (offered, stored) = (crowd(edit rng, 3), crowd(edit rng, 6))
   shape = Shape { width: 5, height: 5 }
-  limits = Budget {
-    block_bytes: 64,
-    fan_out: 2,
-    sort_bytes: 96,
-    strip_columns: 3,
-    grid_side: 2,
-    chart_positions: 1,
-  }
-
   simulate(() => {
-    scratch = Scratch { folder: ".", budget: limits }
-    rows = find(offered, stored, shape, scratch) catch io.Error(_) { return }
+    rows = find(offered, stored, shape, scratch_with(cramped)) catch io.Error(_) { return }
     expect rows == modeled_rows(offered, stored, shape)
   })
 }
@@ -95,7 +76,7 @@ test "a failing disk may stop the work, but can't change a row" {
 test "the far corners of the map, and the largest total" {
   (far, most) = (max_coordinate, Int.max_value())
   offered = [Point { x: -far, y: far, value: most - 1 }, Point { x: far, y: -far, value: 1 }]
-  scratch = Scratch { folder: ".", budget: Budget.of(1 << 20) }
+  scratch = scratch_with(roomy)
   whole = find(offered, [], Shape { width: 2 * far, height: 2 * far }, scratch)
   expect whole.map(row => row.placement.total) == [most, most]
   apart =
@@ -108,12 +89,11 @@ test "a chart holds the largest total too, at the edge of the map" {
   offered = [Point { x: far, y: far + 1, value: 1 }, Point { x: far + 1, y: far, value: 0 }]
   stored = [Point { x: far + 1, y: far + 1, value: most - 1 }]
   shape = Shape { width: each(0, 1), height: each(0, 1) }
-  expect find(offered, stored, shape, Scratch { folder: ".", budget: Budget.of(1 << 20) })
-    == modeled_rows(offered, stored, shape)
+  expect find(offered, stored, shape, scratch_with(roomy)) == modeled_rows(offered, stored, shape)
 }
 
 test "a group is charted for its many spots, and not for many sites on a few" {
-  scratch = Scratch { folder: ".", budget: Budget.of(64 << 20) }
+  scratch = scratch_with(Budget.of(64 << 20))
   (spots, is_charted) = each((4, false), (900, true))
   points = List.filled_by(900, n => Point { x: n % spots % 30, y: n % spots / 30, value: 1 })
   group = Group {

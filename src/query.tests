@@ -3,14 +3,14 @@ import system { FakeDisk }
 import tasks
 import ./blocks
 import ./budget { Budget }
-import ./samples { spool_of }
+import ./samples { roomy, scratch_with, spool_of }
 import ./site_file
 import ./turn { Turn }
 
 with Fs, Disk, FileInfo, FileControl = FakeDisk.new()
 
 fn spilling() -> Scratch {
-  Scratch { folder: ".", budget: Budget { ..Budget.of(1 << 20), block_bytes: 1, sort_bytes: 1 } }
+  scratch_with(Budget { ..roomy, block_bytes: 1, sort_bytes: 1 })
 }
 
 fn row(placement: Int, id: Str, x: Int, value: Int) -> Listed {
@@ -67,7 +67,7 @@ test "a slip in sorting or spilling the rows stops the report before its first l
   expect tasks.isolated(() => answer.write(_ => fail Printed {})) fails tasks.StopReport(_)
 }
 
-test "so does damage to the last of the spilled rows" {
+test "damage to the last of the spilled rows stops the report before its first line" {
   answer = answer_with(right_rows)
   file = try answer.listing?.file
   file.write_at(file.size() - 1, [0xff])

@@ -1,6 +1,23 @@
 // What the tests of several modules share.
+import random
 import ./budget { Budget }
+import ./geometry { Point }
 import ./spool { Record, Scratch, Spool }
+
+// With this, a test's few records stay in memory.
+pub const roomy = Budget.of(1 << 20)
+
+// With this, even a few records spill, but into few enough files to simulate a failing disk.
+pub const cramped = Budget {
+  block_bytes: 64,
+  fan_out: 2,
+  sort_bytes: 96,
+  strip_columns: 3,
+  grid_side: 2,
+  chart_positions: 1,
+}
+
+pub fn scratch_with(budget: Budget) -> Scratch { Scratch { folder: ".", budget } }
 
 // Limits so small that a handful of records reach every path that millions would.
 pub data TinyBudget {
@@ -16,8 +33,8 @@ type ByteCount = Int where 1 <= it <= 200
 type Few = Int where 1 <= it <= 8
 type FanOut = Int where 2 <= it <= 4
 
-pub fn TinyBudget.scratch(self) -> Scratch {
-  budget = Budget {
+pub fn TinyBudget.budget(self) -> Budget {
+  Budget {
     block_bytes: @block_bytes,
     fan_out: @fan_out,
     sort_bytes: @sort_bytes,
@@ -25,12 +42,21 @@ pub fn TinyBudget.scratch(self) -> Scratch {
     grid_side: @grid_side,
     chart_positions: @chart_positions,
   }
-
-  Scratch { folder: ".", budget }
 }
+
+pub fn TinyBudget.scratch(self) -> Scratch { scratch_with(@budget()) }
 
 pub fn spool_of<T: Record>(scratch: Scratch, records: [T]) -> Spool<T> {
   var spool = Spool<T>(scratch)
   for record in records { spool.push(record) }
   spool
+}
+
+// Points on the model's small map, with so few values that totals often tie.
+pub fn crowd(edit rng: random.Rng, count: Int) -> List<Point> {
+  List.filled_by(count, _ => Point {
+    x: rng.below(13) - 6,
+    y: rng.below(13) - 6,
+    value: rng.below(3),
+  })
 }

@@ -4,14 +4,12 @@ import system { FakeDisk }
 import ./budget { Budget }
 import ./geometry { max_coordinate }
 import ./model { SmallPoint, SmallShape }
-import ./samples { TinyBudget }
+import ./samples { TinyBudget, cramped, crowd, roomy, scratch_with }
 
 with Fs, Disk, FileInfo, FileControl = FakeDisk.new()
 
-const roomy = Budget.of(1 << 20)
-
 fn find(points: [Point], shape: Shape, count: Int, limits: Budget = roomy) -> List<Finding> {
-  var search = Search(Scratch { folder: ".", budget: limits }, shape)
+  var search = Search(scratch_with(limits), shape)
   for point in points { search.add(point) }
   search.run(count)
 }
@@ -26,17 +24,18 @@ test "the placements are the model's, whatever the budget" (
   tiny: TinyBudget,
 ) {
   points = sites.map(site => site.point())
-  expect placements_of(find(points, size.shape(), 4, tiny.scratch().budget))
+  expect placements_of(find(points, size.shape(), 4, tiny.budget()))
     == model.placements(points, size.shape(), 4)
 }
 
-test "the same holds on a crowded map" (seed: u16, size: SmallShape, tiny: TinyBudget) {
+test "the placements are the model's on a crowded map" (
+  seed: u16,
+  size: SmallShape,
+  tiny: TinyBudget,
+) {
   var rng = random.new(seed)
-  points = List.filled_by(60, _ => {
-    Point { x: rng.below(13) - 6, y: rng.below(13) - 6, value: rng.below(3) }
-  })
-
-  expect placements_of(find(points, size.shape(), 2, tiny.scratch().budget))
+  points = crowd(edit rng, 60)
+  expect placements_of(find(points, size.shape(), 2, tiny.budget()))
     == model.placements(points, size.shape(), 2)
 }
 
@@ -44,17 +43,8 @@ test "a failing disk may stop a search, but can't change its answer" {
   points = List.filled_by(8, n => Point { x: n - 4, y: n * n % 5, value: n + 1 })
   shape = Shape { width: 3, height: 2 }
   expected = model.placements(points, shape, 2)
-  limits = Budget {
-    block_bytes: 64,
-    fan_out: 2,
-    sort_bytes: 96,
-    strip_columns: 3,
-    grid_side: 2,
-    chart_positions: 1,
-  }
-
   simulate(() => {
-    findings = find(points, shape, 2, limits) catch io.Error(_) { return }
+    findings = find(points, shape, 2, cramped) catch io.Error(_) { return }
     expect placements_of(findings) == expected
   })
 }

@@ -42,7 +42,7 @@ table Piece  | content: Str {
 
 fn text_of(pieces: [Piece]) -> Text { pieces.map(piece => piece.content).join("") }
 
-test "so does any id and kind, less the spaces around them" (cells: List<(List<Piece>, Text)>) {
+test "any id and kind read back, less the spaces around them" (cells: List<(List<Piece>, Text)>) {
   var input = copy header, expected = List<Site>()
   for (pieces, other) in cells {
     for (id, kind) in [(text_of(pieces), copy other), (copy other, text_of(pieces))] {

@@ -74,7 +74,7 @@ test "a file that's cut short after it was opened is noticed" {
   expect sites.verify() fails Damaged { .. }
 }
 
-test "so is one that's overwritten in place by another of the same size" {
+test "an open file that's overwritten in place by another of the same size is noticed" {
   var revalued = copy three
   revalued[1].value += 1
   save_all(revalued, 1)

@@ -1,6 +1,6 @@
 import system { FakeDisk }
 import ./budget { Budget }
-import ./samples { TinyBudget }
+import ./samples { TinyBudget, roomy, scratch_with }
 
 with Fs, Disk, FileInfo, FileControl = FakeDisk.new()
 
@@ -38,8 +38,8 @@ test "ties keep their order" (keys: List<u8>, tiny: TinyBudget) {
 }
 
 test "a long sort keeps few runs open" {
-  limits = Budget { ..Budget.of(1 << 20), fan_out: 3, sort_bytes: 8 }
-  var sorter = Sorter<Int>(Scratch { folder: ".", budget: limits })
+  limits = Budget { ..roomy, fan_out: 3, sort_bytes: 8 }
+  var sorter = Sorter<Int>(scratch_with(limits))
   for number in reverse 0..242 {
     sorter.push(number)
     expect sorter.runs.size <= 10  // At most two runs of each size from 1 to 81.

@@ -1,9 +1,9 @@
 import system { FakeDisk }
-import ./samples { TinyBudget, spool_of }
+import ./samples { TinyBudget, roomy, scratch_with, spool_of }
 
 with Fs, Disk, FileInfo, FileControl = FakeDisk.new()
 
-const small_blocks = Budget { ..Budget.of(1 << 20), block_bytes: 16 }
+const small_blocks = Budget { ..roomy, block_bytes: 16 }
 
 test "each reader gets back what was pushed" (numbers: List<Int>, tiny: TinyBudget) {
   spool = spool_of(tiny.scratch(), numbers)
@@ -15,12 +15,12 @@ test "each reader gets back what was pushed" (numbers: List<Int>, tiny: TinyBudg
 
 test "only a spool that outgrows a block needs the disk" {
   Fs.free_bytes = 0
-  var spool = spool_of(Scratch { folder: ".", budget: small_blocks }, [1])
+  var spool = spool_of(scratch_with(small_blocks), [1])
   expect spool.push(2) fails io.Error { reason: :full, .. }
 }
 
 test "a changed byte in the file is noticed" {
-  spool = spool_of(Scratch { folder: ".", budget: small_blocks }, [1, 2, 3, 4])
+  spool = spool_of(scratch_with(small_blocks), [1, 2, 3, 4])
   file = try spool.file
   file.write_at(each(0..spool.end.offset), [0xff])
   expect spool.reader().list() fails blocks.Damaged { .. }

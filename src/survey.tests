@@ -1,15 +1,13 @@
 import system { FakeDisk }
-import ./budget { Budget }
 import ./chart { Patch }
 import ./geometry { Shape }
 import ./model { SmallPoint, SmallShape }
-import ./samples { spool_of }
-import ./spool { Scratch }
+import ./samples { roomy, scratch_with, spool_of }
 
 with Fs, Disk, FileInfo, FileControl = FakeDisk.new()
 
 fn survey_of(points: [Point], shape: Shape, patch: Patch) -> Survey {
-  spooled = spool_of(Scratch { folder: ".", budget: Budget.of(1 << 20) }, points)
+  spooled = spool_of(scratch_with(roomy), points)
   Survey(Chart(shape, patch, spooled, :value))
 }
 
@@ -28,7 +26,7 @@ test "a survey has the model's worst placement for every spot that it surrounds"
   }
 }
 
-test "it reaches the far end of the widest chart, and of the tallest" {
+test "a survey reaches the far end of the widest chart, and of the tallest" {
   (x, y) = each((max_side - 1, 0), (0, max_side - 1))
   (far, shape) = (Point { x, y, value: 7 }, Shape { width: x, height: y })
   totals = survey_of([far], shape, Patch { left: 0, bottom: 0, columns: x + 1, rows: y + 1 })

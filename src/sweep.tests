@@ -2,14 +2,12 @@ import system { FakeDisk }
 import ./budget { Budget }
 import ./geometry { Area, max_coordinate }
 import ./model { SmallPoint, SmallShape }
-import ./samples { TinyBudget }
+import ./samples { TinyBudget, roomy, scratch_with }
 
 with Fs, Disk, FileInfo, FileControl = FakeDisk.new()
 
-const roomy = Budget.of(1 << 20)
-
 fn best_of(points: [Point], shape: Shape, limits: Budget = roomy) -> Placement? {
-  var sweep = Sweep(Scratch { folder: ".", budget: limits }, shape)
+  var sweep = Sweep(scratch_with(limits), shape)
   for point in points { sweep.add(point) }
   sweep.best()
 }
@@ -21,7 +19,7 @@ test "the sweep finds what trying every position finds" (
 ) {
   points = sites.map(site => site.point())
   expected = model.best_placement(points, size.shape())
-  expect best_of(points, size.shape(), tiny.scratch().budget) == expected
+  expect best_of(points, size.shape(), tiny.budget()) == expected
 }
 
 test "the best placement may lie across many strips" {
