@@ -9,8 +9,8 @@ import shutil
 import sys
 
 sys.path.append(os.path.join(os.path.dirname(__file__), "..", "test"))
-from common import HEADER
-from memory_use import (
+from helpers.common import HEADER
+from helpers.peak_memory import (
     LOAD, MEGABYTE, OVERHEAD, QUOTE, SMALL, WHOLE_MAP, check, has_gnu_time, peak_of, write_sites,
 )
 

@@ -3,7 +3,7 @@
 import os
 import sys
 
-from memory_use import (
+from helpers.peak_memory import (
     LOAD, MEGABYTE, OVERHEAD, QUOTE, SMALL, WHOLE_MAP, check, has_gnu_time, peak_of, write_sites,
 )
 

@@ -4,7 +4,7 @@ import os
 import random
 import subprocess
 
-from common import as_csv, command, crowded, quoted_row
+from helpers.common import as_csv, command, crowded, quoted_row
 
 rng = random.Random(4)
 towns = [(0, 0), (150, -90), (-5_000, 7_000)]

@@ -10,7 +10,7 @@ from bisect import bisect_left, bisect_right
 from collections import defaultdict
 from itertools import accumulate
 
-from common import as_csv, crowded, expected_report
+from helpers.common import as_csv, crowded, expected_report
 
 REACH, SITE_COUNT, PLACEMENTS = 1_000_000, 80_000, 4
 

@@ -3,7 +3,7 @@ import random
 import shutil
 import subprocess
 
-from common import HEADER, command
+from helpers.common import HEADER, command
 
 MEGABYTE = 1024
 OVERHEAD = 4 * MEGABYTE  # The README's "few megabytes", which include the program itself.

@@ -3,7 +3,7 @@
 import random
 import time
 
-from common import HEADER, as_csv, crowded, quoted_row
+from helpers.common import HEADER, as_csv, crowded, quoted_row
 
 SIDE, SPREAD = 400, 2_000
 MOST_SECONDS = 45  # It takes about 6. Without charts, it would take over a minute.

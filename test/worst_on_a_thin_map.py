@@ -8,7 +8,7 @@ import os
 import random
 from itertools import accumulate
 
-from common import as_csv, crowded, expected_report
+from helpers.common import as_csv, crowded, expected_report
 
 MAP_WIDTH, MAP_HEIGHT = 20_000, 20
 SITE_COUNT, PLACEMENTS = 300_000, 3

@@ -3,7 +3,7 @@
 import random
 import subprocess
 
-from common import HEADER, as_csv, command, crowded, quoted_row
+from helpers.common import HEADER, as_csv, command, crowded, quoted_row
 
 MOST_SECONDS = 40  # The longest takes about 5. Work for each site's whole rectangle takes minutes.
 
