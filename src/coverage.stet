@@ -1,11 +1,16 @@
 // What the search has to find, in the words that its claims use. None of this is built.
-import ./geometry { Placement, Point, Shape, Value }
+import ./geometry { Area, Placement, Point, Shape, Value }
 
 // Each point counts for its value or the cap, whichever is less.
 pub spec fn capped(points: [Point], cap: Value?) -> [Point] {
   points.map(point => {
     if cap is some(most) and most < point.value { Point { ..point, value: most } } else { point }
   })
+}
+
+// An area includes its edges. This is kept apart from `Area.has`, which it checks.
+pub spec fn is_in(point: Point, area: Area) -> Bool {
+  area.left <= point.x <= area.right and area.bottom <= point.y <= area.top
 }
 
 pub spec fn covers(shape: Shape, right: Int, top: Int, point: Point) -> Bool {

@@ -6,39 +6,19 @@
 part proofs/groups
 
 import ./chart { Chart, Patch }
-import ./coverage { count_covered, covers, is_worst_covering, value_covered }
+import ./chart_choice { patch_to_chart }
+import ./coverage { count_covered, covers, is_in, is_worst_covering, value_covered }
 import ./covering { worst_covering }
 import ./geometry { Area, Placement, Point, Shape }
+import ./quote_row { Row, are_rows_of }
 import ./site { Site }
-import ./sorter { Sortable, Sorter }
-import ./spool { Record, Scratch, Spool, reads_back }
+import ./sorter { Sorter }
+import ./spool { Scratch, Spool, reads_back }
 import ./survey { Survey }
 
 // Some proposed sites, and at least the points that could share a rectangle with one of them. The
 // values in the book have to add up to an Int, and so do today's.
 pub data Group { proposed: Spool<Site>, book: Spool<Point>, today: Spool<Point> }
-
-// The worst placement in the book that covers a proposed site.
-pub data Row {
-  site: Site,
-  placement: Placement,
-  today: Int,  // The value that the same rectangle covers today.
-  sites: Int,  // How many of the book's sites it covers.
-}
-
-pub spec fn Row.is_right(self, book: [Point], today: [Point], shape: Shape) -> Bool {
-  area = @placement.area
-  is_worst_covering(@placement, @site.point(), book, shape)
-    and @today == value_covered(today, shape, area.right, area.top)
-    and @sites == count_covered(book, shape, area.right, area.top)
-}
-
-// Each proposed site has just one row, and there are no others.
-pub spec fn are_rows_of(rows: [Row], proposed: [Site]) -> Bool {
-  every site: Site {
-    rows.count(row => row.site == site) == proposed.count_of(site)
-  }
-}
 
 // Returns a row for each proposed site, in the order of their ids.
 pub fn rows_for(scratch: Scratch, shape: Shape, take whole: Group) -> Spool<Row> {
@@ -75,7 +55,8 @@ pub fn rows_for(scratch: Scratch, shape: Shape, take whole: Group) -> Spool<Row>
       proof if reads_back() {
         rows_stay_right(group, before, rows.records, book, today, shape)
       }
-    } else if group.patch_to_chart(scratch, shape, extent) is some(patch) {
+    } else if patch_to_chart(scratch.budget, shape, extent, group.proposed, group.book.size)
+        is some(patch) {
       group.chart_in(scratch, shape, patch, edit rows)
       proof if reads_back() {
         rows_stay_right(group, before, rows.records, book, today, shape)
@@ -110,7 +91,9 @@ fn extent_of(sites: Spool<Site>) -> Area? {
 // Cuts across the side that more rectangles fit along, since those halves share the fewest points.
 fn halves_of(area: Area, shape: Shape) -> (Area, Area) {
   claim every site: Site {
-    if is_in(site, area) { is_in(site, result.0) != is_in(site, result.1) }
+    if is_in(site.point(), area) {
+      is_in(site.point(), result.0) != is_in(site.point(), result.1)
+    }
   }
 
   (width, height) = (area.right - area.left, area.top - area.bottom)
@@ -127,7 +110,7 @@ fn Group.part_in(self, scratch: Scratch, shape: Shape, half: Area) -> Group {
   claim if succeeds and reads_back() {
     every site: Site {
       result.proposed.records.count_of(site)
-        == if is_in(site, half) { @proposed.records.count_of(site) } else { 0 }
+        == if is_in(site.point(), half) { @proposed.records.count_of(site) } else { 0 }
     }
   }
 
@@ -136,7 +119,8 @@ fn Group.part_in(self, scratch: Scratch, shape: Shape, half: Area) -> Group {
   var proposed = Spool<Site>(scratch)
   for site in @proposed.reader() {
     invariant if reads_back() {
-      proposed.records == @proposed.records[.._rest.done()].filter(other => is_in(other, half))
+      proposed.records
+        == @proposed.records[.._rest.done()].filter(other => is_in(other.point(), half))
     }
 
     if half.has(site.x, site.y) { proposed.push(site) }
@@ -216,42 +200,6 @@ fn value_and_count_at(points: Spool<Point>, shape: Shape, right: Int, top: Int) 
   (value, count)
 }
 
-// Has all the positions that cover any of the group's sites. It's none if a chart of them wouldn't
-// fit in memory, or if it would be quicker to sweep at each of their spots.
-fn Group.patch_to_chart(self, scratch: Scratch, shape: Shape, extent: Area) -> Patch? {
-  claim if succeeds and result is some(patch) and are_all_in(@proposed.records, extent) {
-    every site in @proposed.records { patch.surrounds(site.point(), shape) }
-  }
-
-  columns = extent.right - extent.left + shape.width + 1
-  rows = extent.top - extent.bottom + shape.height + 1
-  if max(columns, rows) > survey.max_side { return none }
-  if not scratch.budget.has_room_for_chart(columns, rows) { return none }
-
-  // A sweep takes the points within reach of its spot. This supposes that they're spread evenly.
-  spot_reach = (2 * shape.width + 1) * (2 * shape.height + 1)
-  group_reach = (columns + shape.width) * (rows + shape.height)
-  points = i128(@book.size) * spot_reach / group_reach
-  sweeps = columns * rows / (positions_per_sweep + positions_per_point * Int(points))
-  if not has_more_spots_than(@proposed, sweeps) { return none }
-  Patch { left: extent.left, bottom: extent.bottom, columns, rows }
-}
-
-// How many positions could be charted in the time that a sweep takes to start, and for each point.
-const positions_per_sweep = 500
-const positions_per_point = 25
-
-fn has_more_spots_than(sites: Spool<Site>, count: Int) -> Bool {
-  if sites.size <= count { return false }
-  var spots = Set<(Int, Int)>()
-  for site in sites.reader() {
-    _ = spots.add((site.x, site.y))
-    if spots.size > count { return true }
-  }
-
-  false
-}
-
 fn Group.chart_in(self, scratch: Scratch, shape: Shape, patch: Patch, edit rows: Sorter<Row>) {
   spec surrounds_all = every site in @proposed.records { patch.surrounds(site.point(), shape) }
   claim if succeeds and reads_back() and (old rows).is_valid() { rows.is_valid() }
@@ -307,29 +255,4 @@ fn with_counts(scratch: Scratch, placed: Spool<Row>, counts: Chart) -> Spool<Row
   }
 
   counted
-}
-
-pub Row is Record {
-  fn put(self, edit out: List<u8>) {
-    @site.put(edit out)
-    Area { left, bottom, right, top } = @placement.area
-    for number in [left, bottom, right, top, @placement.total, @today, @sites] {
-      number.put(edit out)
-    }
-  }
-
-  fn get(block: [u8], edit at: Int) -> Row {
-    site = Site.get(block, edit at)
-    var numbers = [0; 7]
-    for edit number in numbers { number = Int.get(block, edit at) }
-    [left, bottom, right, top, total, today, sites] = numbers
-    placement = Placement { area: Area { left, bottom, right, top }, total }
-    Row { site, placement, today, sites }
-  }
-}
-
-pub Row is Sortable {
-  fn is_before(self, other: Row) -> Bool { @site.id < other.site.id }
-  fn sort_all(edit records: [Row]) { records.sort_by(row => row.site.id[..]) }
-  fn footprint(self) -> Int { 56 + @site.footprint() }
 }

@@ -1,19 +1,11 @@
 import io
 import random
 import system { FakeDisk }
-import ./budget { Budget }
 import ./geometry { max_coordinate }
 import ./model { SmallPoint, SmallShape }
-import ./samples { TinyBudget, cramped, crowd, roomy, scratch_with, spool_of }
+import ./samples { TinyBudget, cramped, crowd, roomy, scratch_with, sites_at, spool_of }
 
 with Fs, Disk, FileInfo, FileControl = FakeDisk.new()
-
-fn sites_at(points: [Point]) -> List<Site> {
-  List.filled_by(points.size, index => {
-    Point { x, y, value } = points[index]
-    Site { id: index.zero_pad(5), x, y, value, kind: "" }
-  })
-}
 
 // Offers some sites to a store that keeps all of its own.
 fn find(offered: [Point], stored: [Point], shape: Shape, scratch: Scratch) -> List<Row> {
@@ -90,19 +82,4 @@ test "a chart holds the largest total too, at the edge of the map" {
   stored = [Point { x: far + 1, y: far + 1, value: most - 1 }]
   shape = Shape { width: each(0, 1), height: each(0, 1) }
   expect find(offered, stored, shape, scratch_with(roomy)) == modeled_rows(offered, stored, shape)
-}
-
-test "a group is charted for its many spots, and not for many sites on a few" {
-  scratch = scratch_with(Budget.of(64 << 20))
-  (spots, is_charted) = each((4, false), (900, true))
-  points = List.filled_by(900, n => Point { x: n % spots % 30, y: n % spots / 30, value: 1 })
-  group = Group {
-    proposed: spool_of(scratch, sites_at(points)),
-    book: spool_of(scratch, points),
-    today: Spool<Point>(scratch),
-  }
-
-  extent = extent_of(group.proposed) else panic("it has sites")
-  patch = group.patch_to_chart(scratch, Shape { width: 800, height: 800 }, extent)
-  expect (patch is not none) == is_charted
 }

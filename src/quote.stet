@@ -2,7 +2,8 @@
 import ./coverage { covers, value_covered }
 import ./filter { Filter, points_passing }
 import ./geometry { Area, Point, Shape, Value }
-import ./groups { Group, Row, are_rows_of }
+import ./groups { Group }
+import ./quote_row { Row, are_rows_of }
 import ./site { Site }
 import ./site_csv
 import ./site_file { SiteFile }

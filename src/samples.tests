@@ -2,6 +2,7 @@
 import random
 import ./budget { Budget }
 import ./geometry { Point }
+import ./site { Site }
 import ./spool { Record, Scratch, Spool }
 
 // With this, a test's few records stay in memory.
@@ -58,5 +59,12 @@ pub fn crowd(edit rng: random.Rng, count: Int) -> List<Point> {
     x: rng.below(13) - 6,
     y: rng.below(13) - 6,
     value: rng.below(3),
+  })
+}
+
+pub fn sites_at(points: [Point]) -> List<Site> {
+  List.filled_by(points.size, index => {
+    Point { x, y, value } = points[index]
+    Site { id: index.zero_pad(5), x, y, value, kind: "" }
   })
 }

@@ -1,13 +1,9 @@
 // Why a row that's right for a group's own points is right for the whole book.
 part of groups
 
-spec fn is_in(site: Site, area: Area) -> Bool {
-  area.left <= site.x <= area.right and area.bottom <= site.y <= area.top
-}
-
 spec fn are_all_in(sites: [Site], extent: Area?) -> Bool {
   area = extent else return sites.size == 0
-  every site in sites { is_in(site, area) }
+  every site in sites { is_in(site.point(), area) }
 }
 
 spec fn only_in(points: [Point], area: Area) -> [Point] {

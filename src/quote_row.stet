@@ -1,0 +1,53 @@
+// One row of a quote: what it says, when it's right, and how it's spilled and sorted.
+import ./coverage { count_covered, is_worst_covering, value_covered }
+import ./geometry { Area, Placement, Point, Shape }
+import ./site { Site }
+import ./sorter { Sortable }
+import ./spool { Record }
+
+// The worst placement in the book that covers a proposed site.
+pub data Row {
+  site: Site,
+  placement: Placement,
+  today: Int,  // The value that the same rectangle covers today.
+  sites: Int,  // How many of the book's sites it covers.
+}
+
+pub spec fn Row.is_right(self, book: [Point], today: [Point], shape: Shape) -> Bool {
+  area = @placement.area
+  is_worst_covering(@placement, @site.point(), book, shape)
+    and @today == value_covered(today, shape, area.right, area.top)
+    and @sites == count_covered(book, shape, area.right, area.top)
+}
+
+// Each proposed site has just one row, and there are no others.
+pub spec fn are_rows_of(rows: [Row], proposed: [Site]) -> Bool {
+  every site: Site {
+    rows.count(row => row.site == site) == proposed.count_of(site)
+  }
+}
+
+pub Row is Record {
+  fn put(self, edit out: List<u8>) {
+    @site.put(edit out)
+    Area { left, bottom, right, top } = @placement.area
+    for number in [left, bottom, right, top, @placement.total, @today, @sites] {
+      number.put(edit out)
+    }
+  }
+
+  fn get(block: [u8], edit at: Int) -> Row {
+    site = Site.get(block, edit at)
+    var numbers = [0; 7]
+    for edit number in numbers { number = Int.get(block, edit at) }
+    [left, bottom, right, top, total, today, sites] = numbers
+    placement = Placement { area: Area { left, bottom, right, top }, total }
+    Row { site, placement, today, sites }
+  }
+}
+
+pub Row is Sortable {
+  fn is_before(self, other: Row) -> Bool { @site.id < other.site.id }
+  fn sort_all(edit records: [Row]) { records.sort_by(row => row.site.id[..]) }
+  fn footprint(self) -> Int { 56 + @site.footprint() }
+}
