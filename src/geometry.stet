@@ -79,6 +79,21 @@ pub fn Shape.reach_from(self, area: Area) -> Area {
 // A position of the rectangle, and the value that it covers there.
 pub data Placement { area: Area, total: Int }
 
+pub Placement is Record {
+  fn put(self, edit out: List<u8>) {
+    for number in [@area.left, @area.bottom, @area.right, @area.top, @total] {
+      number.put(edit out)
+    }
+  }
+
+  fn get(block: [u8], edit at: Int) -> Placement {
+    var numbers = [0; 5]
+    for edit number in numbers { number = Int.get(block, edit at) }
+    [left, bottom, right, top, total] = numbers
+    Placement { area: Area { left, bottom, right, top }, total }
+  }
+}
+
 test "a rectangle includes its edges, and nothing beyond them" {
   area = Shape { width: 3, height: 2 }.with_corner(10, 20)
   expect area.has(7, 18) and area.has(10, 20)

@@ -2,8 +2,8 @@
 //
 // The proposed sites are halved again and again by where they are, and each half keeps only the
 // points that are within its reach. That stops at a single spot, which is swept, or at a crowded
-// neighborhood, whose sites share their charts.
-part proofs/groups
+// neighborhood, whose sites share their charts. group_rows.stet then fills in their rows.
+part group_rows, proofs/groups
 
 import ./chart { Chart, Patch }
 import ./chart_choice { patch_to_chart }
@@ -153,106 +153,4 @@ fn points_in(scratch: Scratch, points: Spool<Point>, area: Area) -> Spool<Point>
   }
 
   inside
-}
-
-// Adds the rows of a group whose sites are all on this spot.
-fn Group.sweep_at(self, scratch: Scratch, shape: Shape, spot: Point, edit rows: Sorter<Row>) {
-  claim if succeeds and reads_back() and (old rows).is_valid() { rows.is_valid() }
-  claim if succeeds and reads_back() and are_all_in(@proposed.records, spot.area()) {
-    @adds_rows(old rows.records, rows.records, @proposed.records, shape)
-  }
-
-  placement = worst_covering(scratch, shape, spot, @book)
-  Area { right, top, .. } = placement.area
-  (today, _) = value_and_count_at(@today, shape, right, top)
-  (_, sites) = value_and_count_at(@book, shape, right, top)
-  for site in @proposed.reader() {
-    invariant _rest.records() == @proposed.records
-    invariant if reads_back() and are_all_in(@proposed.records, spot.area()) {
-      @adds_rows(old rows.records, rows.records, @proposed.records[.._rest.done()], shape)
-    }
-
-    rows.push(Row { site, placement, today, sites })
-  }
-}
-
-fn value_and_count_at(points: Spool<Point>, shape: Shape, right: Int, top: Int) -> (Int, Int) {
-  claim if succeeds and reads_back() {
-    result.0 == value_covered(points.records, shape, right, top)
-      and result.1 == count_covered(points.records, shape, right, top)
-  }
-
-  area = shape.with_corner(right, top)
-  var value = 0, count = 0
-  for point in points.reader() {
-    invariant if reads_back() {
-      seen = points.records[.._rest.done()]
-      value == value_covered(seen, shape, right, top)
-        and count == count_covered(seen, shape, right, top)
-    }
-
-    if area.has(point.x, point.y) {
-      value += point.value
-      count += 1
-    }
-  }
-
-  (value, count)
-}
-
-fn Group.chart_in(self, scratch: Scratch, shape: Shape, patch: Patch, edit rows: Sorter<Row>) {
-  spec surrounds_all = every site in @proposed.records { patch.surrounds(site.point(), shape) }
-  claim if succeeds and reads_back() and (old rows).is_valid() { rows.is_valid() }
-  claim if succeeds and reads_back() and surrounds_all {
-    @adds_rows(old rows.records, rows.records, @proposed.records, shape)
-  }
-
-  // Only one chart is held at a time, so that each can be large.
-  placed = @placed_in(scratch, shape, patch)
-  counted = with_counts(scratch, placed, Chart(shape, patch, @book, :count))
-  todays = Chart(shape, patch, @today, :value)
-  for row in counted.reader() {
-    invariant _rest.records() == counted.records
-    invariant if reads_back() and (old rows).is_valid() { rows.is_valid() }
-    invariant if reads_back() and surrounds_all {
-      @adds_rows(old rows.records, rows.records, @proposed.records[.._rest.done()], shape)
-    }
-
-    Area { right, top, .. } = row.placement.area
-    rows.push(Row { ..row, today: todays.at(right, top) })
-  }
-}
-
-// The group's rows, as yet with nothing but their placements.
-fn Group.placed_in(self, scratch: Scratch, shape: Shape, patch: Patch) -> Spool<Row> {
-  claim if succeeds and reads_back() {
-    result.size == @proposed.size and @are_placed(result.records, shape, patch)
-  }
-
-  totals = Survey(Chart(shape, patch, @book, :value))
-  var placed = Spool<Row>(scratch)
-  for site in @proposed.reader() {
-    invariant _rest.records() == @proposed.records and placed.size == _rest.done()
-    invariant if reads_back() { @are_placed(placed.records, shape, patch) }
-
-    placed.push(Row { site, placement: totals.worst_covering(site.point()), today: 0, sites: 0 })
-  }
-
-  placed
-}
-
-fn with_counts(scratch: Scratch, placed: Spool<Row>, counts: Chart) -> Spool<Row> {
-  claim if succeeds and reads_back() {
-    result.size == placed.size and are_counted(result.records, placed.records, counts)
-  }
-
-  var counted = Spool<Row>(scratch)
-  for row in placed.reader() {
-    invariant _rest.records() == placed.records and counted.size == _rest.done()
-
-    Area { right, top, .. } = row.placement.area
-    counted.push(Row { ..row, sites: counts.at(right, top) })
-  }
-
-  counted
 }

@@ -1,6 +1,6 @@
 // One row of a quote: what it says, when it's right, and how it's spilled and sorted.
 import ./coverage { count_covered, is_worst_covering, value_covered }
-import ./geometry { Area, Placement, Point, Shape }
+import ./geometry { Placement, Point, Shape }
 import ./site { Site }
 import ./sorter { Sortable }
 import ./spool { Record }
@@ -30,19 +30,18 @@ pub spec fn are_rows_of(rows: [Row], proposed: [Site]) -> Bool {
 pub Row is Record {
   fn put(self, edit out: List<u8>) {
     @site.put(edit out)
-    Area { left, bottom, right, top } = @placement.area
-    for number in [left, bottom, right, top, @placement.total, @today, @sites] {
-      number.put(edit out)
-    }
+    @placement.put(edit out)
+    @today.put(edit out)
+    @sites.put(edit out)
   }
 
   fn get(block: [u8], edit at: Int) -> Row {
-    site = Site.get(block, edit at)
-    var numbers = [0; 7]
-    for edit number in numbers { number = Int.get(block, edit at) }
-    [left, bottom, right, top, total, today, sites] = numbers
-    placement = Placement { area: Area { left, bottom, right, top }, total }
-    Row { site, placement, today, sites }
+    Row {
+      site: Site.get(block, edit at),
+      placement: Placement.get(block, edit at),
+      today: Int.get(block, edit at),
+      sites: Int.get(block, edit at),
+    }
   }
 }
 

@@ -69,21 +69,17 @@ proof fn rows_stay_right(
   claim every row in after { row.is_right(book, today, shape) }
 }
 
-// These are the rows of the group's first sites, and their placements are right.
-spec fn Group.are_placed(self, rows: [Row], shape: Shape, patch: Patch) -> Bool {
-  rows.size <= @proposed.records.size and every index, row in rows {
-    row.site == @proposed.records[index]
-      and if patch.surrounds(row.site.point(), shape) {
-        is_worst_covering(row.placement, row.site.point(), @book.records, shape)
-      }
+// These are the right placements for the group's first sites.
+spec fn Group.are_placed(self, placements: [Placement], shape: Shape, patch: Patch) -> Bool {
+  placements.size <= @proposed.records.size and every index, placement in placements {
+    spot = @proposed.records[index].point()
+    if patch.surrounds(spot, shape) { is_worst_covering(placement, spot, @book.records, shape) }
   }
 }
 
-// These are the first of the placed rows, each with the chart's count.
-spec fn are_counted(rows: [Row], placed: [Row], counts: Chart) -> Bool {
-  rows.size <= placed.size and every index, row in rows {
-    row.site == placed[index].site
-      and row.placement == placed[index].placement
-      and row.sites == counts.shows(row.placement.area.right, row.placement.area.top)
+// These are what the chart shows for the first of the placements.
+spec fn are_readings(readings: [Int], placements: [Placement], chart: Chart) -> Bool {
+  readings.size <= placements.size and every index, reading in readings {
+    reading == chart.shows(placements[index].area.right, placements[index].area.top)
   }
 }
