@@ -113,7 +113,7 @@ fn load(folder: Path, scratch: Scratch, input_path: Path?, options: Load) {
   input = io.reader_or_stdin(input_path)
   io.make_folders(folder)
   batch = read_batch(input, scratch, options)
-  loaded = store.load(Turn(folder), batch)
+  loaded = store.load(folder, batch)
   Console.print("{loaded}")
 }
 
@@ -163,8 +163,8 @@ fn quote_offer(
   filter: Filter,
 ) {
   // It only saves the store by way of `accept`, with the limit that was given.
-  claim never uses Turn.save except [store.load]
-  claim never uses store.load except [Quote.accept]
+  claim never uses Turn.save except [store.Batch.save]
+  claim never uses store.Batch.save except [Quote.accept]
   claim before Quote.accept(_, _, _, limit, _) { terms.accept and terms.limit == limit }
 
   input = io.reader_or_stdin(input_path)

@@ -115,7 +115,7 @@ pub fn Quote.accept(
   }
 
   // Whatever the rows say, nothing is loaded that would put too much in one rectangle.
-  claim before store.load(_, loading) {
+  claim before Batch.save(loading, _) {
     if reads_back() {
       any Quote.run(_, _, _, _) returned report {
         @is_safe(report.book, loading.sites.records, limit)
@@ -123,20 +123,22 @@ pub fn Quote.accept(
     }
   }
 
-  turn = store.wait_for_turn(folder)
-  sites = turn.sites else fail store.Refusal.no_store
-  report = @run(sites, offer, scratch) catch failure {
-    turn.refuse_if_replaced()
-    fail failure
-  }
+  store.load_if(folder, offer, sites => @judge(sites, offer, limit, scratch))
+}
 
-  if not report.is_within(limit) {
-    turn.refuse_if_replaced()  // The offer might fit in the store that's there now.
-    return (report, none)
-  }
+// Returns the report, and whether the offer may be loaded.
+fn Quote.judge(
+  self,
+  sites: SiteFile,
+  offer: Batch,
+  limit: Value,
+  scratch: Scratch,
+) -> (Report, Bool) {
+  report = @run(sites, offer, scratch)
+  if not report.is_within(limit) { return (report, false) }
 
   proof if reads_back() { rows_show_safety(self, report, offer.sites.records, limit) }
-  (report, store.load(turn, offer))
+  (report, true)
 }
 
 proof fn rows_show_safety(quote: Quote, report: Report, offered: [Site], limit: Value) {

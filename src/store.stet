@@ -1,5 +1,7 @@
 // A store is a folder with one file of sites. Changes take turns, and each rewrites that file.
 // Readers take no lock.
+//
+// There are three changes: `load`, `load_if` and `remove`. No other module takes a turn.
 import io
 import system
 import ./site { Site }
@@ -119,31 +121,47 @@ pub fn Batch.preview<E>(self, stored: SiteFile, visit: fn(Site) fails E) {
   })
 }
 
-pub fn load(turn: Turn, batch: Batch) -> Loaded {
+pub fn Batch.save(self, turn: Turn) -> Loaded {
   var loaded = Loaded { added: 0, replaced: 0 }
-  turn.save(keep => { loaded = batch.merge(turn.sites, keep) })
+  turn.save(keep => { loaded = @merge(turn.sites, keep) })
   loaded
 }
 
-// For a change that needs a store, and mustn't make one.
-pub fn wait_for_turn(folder: Path) -> Turn {
-  Turn(folder) catch io.Error { reason: :missing, .. } { fail Refusal.no_store }
+// Makes a store if the folder has none.
+pub fn load(folder: Path, batch: Batch) -> Loaded { batch.save(Turn(folder)) }
+
+// Loads the batch only if `judge` approves, and returns what it found as well. Both share one turn,
+// so the sites that were judged are the ones that the batch joins.
+pub fn load_if<T: Owned, E>(
+  folder: Path,
+  batch: Batch,
+  judge: fn(SiteFile) -> (T, Bool) fails E,
+) -> (T, Loaded?) {
+  change_existing(folder, (turn, sites) => {
+    (finding, is_approved) = turn.consult(() => judge(sites))
+    loaded: Loaded? = if is_approved { batch.save(turn) } else { none }
+    (finding, loaded)
+  })
 }
 
 // Removes all of these sites, or none of them if one isn't there. Returns how many that was.
 pub fn remove(folder: Path, ids: [Text]) -> Int {
-  turn = wait_for_turn(folder)
-  sites = turn.sites else fail Refusal.no_store
-
   var unseen = Set.of(ids)
   count = unseen.size
-  turn.save(keep => {
+  change_existing(folder, (turn, sites) => turn.save(keep => {
     sites.each(current => {
       if unseen.has(current.id) { _ = unseen.swap_remove(current.id) } else { keep(current) }
     })
 
     if ids.first_where(id => unseen.has(id)) is some(id) { fail Refusal.unknown_id(id) }
-  })
+  }))
 
   count
+}
+
+// Takes a turn for a change that needs a store, and mustn't make one.
+fn change_existing<T: Owned, E>(folder: Path, change: fn(Turn, SiteFile) -> T fails E) -> T {
+  turn: Turn? = Turn(folder) catch io.Error { reason: :missing, .. } { none }
+  if turn is some(taken) and taken.sites is some(sites) { return change(taken, sites) }
+  fail Refusal.no_store
 }

@@ -61,9 +61,21 @@ fn Turn.is_replaced(self) -> Bool {
   if @sites is some(file) { not file.is_still_at(@folder, @name) } else { @folder.exists(@name) }
 }
 
-// Also call this after a failure, since a replacement can look like a missing or a damaged file.
-pub fn Turn.refuse_if_replaced(self) {
+fn Turn.refuse_if_replaced(self) {
   if @is_replaced() { fail Replaced {} }
+}
+
+// Runs work that reads the store but doesn't save it. If the store was replaced meanwhile, that's
+// reported in place of the result, which would be about a store that's gone. It's reported in place
+// of a failure too, since a replacement can look like a missing or a damaged file.
+pub fn Turn.consult<T, E>(self, work: fn() -> T fails E) -> T {
+  finding = work() catch failure {
+    @refuse_if_replaced()
+    fail failure
+  }
+
+  @refuse_if_replaced()
+  finding
 }
 
 // Replaces the store's sites with those that `fill` passes on. If it fails with anything but
