@@ -66,7 +66,11 @@ pub fn Quote.run(self, sites: SiteFile, offer: Batch, scratch: Scratch) -> Repor
       and is_highest(result.highest_total, result.rows.records)
   }
 
-  store.refuse_unknown_kinds(sites, @filter.kinds, offer)
+  store.refuse_unknown_kinds(sites, @filter.kinds, offer) catch store.Refusal(refusal) {
+    // What a load would refuse comes first, since a missing column can be why the kind is unknown.
+    offer.refuse_if_unloadable(sites)
+    fail refusal
+  }
 
   var book = Selection(@filter, scratch), today = Selection(@filter, scratch)
   offer.preview(sites, site => book.add(site))

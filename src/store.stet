@@ -52,14 +52,7 @@ pub fn refuse_unknown_kinds(sites: SiteFile, kinds: [Text], offer: read Batch? =
     if unseen.is_empty() { fail AllSeen {} }
   }) catch AllSeen(_) {}
 
-  unknown = unseen.first() else return
-
-  // What a load would refuse comes first, since a missing column can be why the kind is unknown.
-  if offer is some(batch) {
-    batch.preview(sites, _ => {})
-  }
-
-  fail Refusal.unknown_kind(unknown)
+  if unseen.first() is some(unknown) { fail Refusal.unknown_kind(unknown) }
 }
 
 // Sites to be loaded, in the order of their ids.
@@ -119,6 +112,11 @@ pub fn Batch.preview<E>(self, stored: SiteFile, visit: fn(Site) fails E) {
     total = total.checked_add(next.value) else fail TooMuchValue {}
     visit(next)
   })
+}
+
+// Fails as a load would: if a site would lose its kind, or there would be too much value.
+pub fn Batch.refuse_if_unloadable(self, stored: SiteFile) {
+  @preview(stored, _ => {})
 }
 
 pub fn Batch.save(self, turn: Turn) -> Loaded {
