@@ -146,7 +146,7 @@ Against an empty store:
 
 ## How it works
 
-1. **Filter** the store's one checksummed file (src/query.stet, src/site_file.stet).
+1. **Filter** the store's one checksummed file (src/worst_query.stet, src/site_file.stet).
 2. **Bound** each region of a coarse grid by the value that a rectangle could reach from it. Sweeping
    the most promising region gives a total to beat, and regions below that are dismissed
    (src/grid.stet, src/search.stet).
@@ -190,7 +190,7 @@ The proofs hold for any sites and any memory, within these limits:
 - It never saves the store, with or without a cap. That the store's file stays the same, byte for
   byte, is only tested.
 
-The main claims are on `Query.run` in src/query.stet, and src/coverage.stet defines their terms.
+The main claims are on `WorstQuery.run` in src/worst_query.stet, and src/coverage.stet defines their terms.
 
 **Proved of `quote`:**
 - Each proposed site that passes the filters has just one row, and there are no other rows. The

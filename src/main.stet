@@ -6,7 +6,7 @@ import ./blocks
 import ./budget { Budget }
 import ./filter { Filter }
 import ./geometry { Length, Shape, Value }
-import ./query { Query }
+import ./worst_query { WorstQuery }
 import ./quote { Quote }
 import ./site { Site }
 import ./site_csv
@@ -34,18 +34,18 @@ data Options {
 
 type Command =
   // add the sites in a CSV file, or replace those with the same id
-  | load(file: cli.FileOrDash, Load)
+  | load(file: cli.FileOrDash, CsvOptions)
   | remove(ids: Ids)      // remove the sites with these ids
   | list(Filter)          // print the sites as CSV
   | worst(Worst, Filter)  // find where a rectangle covers the most value
   // find the worst placement that would cover each site in a CSV file, if it was loaded
-  | quote(file: cli.FileOrDash, Terms, Load, Filter)
+  | quote(file: cli.FileOrDash, Terms, CsvOptions, Filter)
 
-data Load {
+data CsvOptions {
   multiline: Bool,  // let a quoted cell take several lines, though ditto marks can then lose rows
 }
 
-Load is cli.Cli
+CsvOptions is cli.Cli
 
 data Worst {
   width: Length,                    // the rectangle's size along x
@@ -102,17 +102,17 @@ MemoryOption is Shown, FromText {
   }
 }
 
-fn read_batch(take input: io.Reader, scratch: Scratch, options: Load) -> store.Batch {
+fn read_batch(take input: io.Reader, scratch: Scratch, csv_options: CsvOptions) -> store.Batch {
   var incoming = Sorter<Site>(scratch)
-  header =
-    site_csv.read(input, scratch.budget.row_bytes(), options.multiline, next => incoming.push(next))
-  store.Batch(incoming, header.has_kinds)
+  row_bytes = scratch.budget.row_bytes()
+  columns = site_csv.read(input, row_bytes, csv_options.multiline, next => incoming.push(next))
+  store.Batch(incoming, columns.has_kinds)
 }
 
-fn load(folder: Path, scratch: Scratch, input_path: Path?, options: Load) {
+fn load(folder: Path, scratch: Scratch, input_path: Path?, csv_options: CsvOptions) {
   input = io.reader_or_stdin(input_path)
   io.make_folders(folder)
-  batch = read_batch(input, scratch, options)
+  batch = read_batch(input, scratch, csv_options)
   loaded = store.load(folder, batch)
   Console.print("{loaded}")
 }
@@ -129,12 +129,12 @@ fn list(folder: Path, filter: Filter) {
 
 fn worst(folder: Path, scratch: Scratch, options: Worst, filter: Filter) {
   // It searches with the cap that was given, and never saves the store.
-  claim before Query.run(request, _, _) { request.cap == options.cap }
+  claim before WorstQuery.run(request, _, _) { request.cap == options.cap }
   claim never uses Turn.save
 
   sites = store.open(folder)
   store.refuse_unknown_kinds(sites, filter.kinds)
-  answer = Query {
+  answer = WorstQuery {
     filter,
     shape: Shape { width: options.width, height: options.height },
     cap: options.cap,
@@ -158,7 +158,7 @@ fn quote_offer(
   folder: Path,
   scratch: Scratch,
   input_path: Path?,
-  reading: Load,
+  csv_options: CsvOptions,
   terms: Terms,
   filter: Filter,
 ) {
@@ -169,7 +169,7 @@ fn quote_offer(
 
   input = io.reader_or_stdin(input_path)
   store.refuse_missing(folder)  // A long offer would spill there, and fail for the wrong reason.
-  offer = read_batch(input, scratch, reading)
+  offer = read_batch(input, scratch, csv_options)
 
   request = Quote { filter, shape: Shape { width: terms.width, height: terms.height } }
   (report, loaded) = if terms.accept and terms.limit is some(limit) {
@@ -200,12 +200,12 @@ fn run(options: Options) {
   }
 
   match options.command {
-    :load(file, load_options) => load(folder, scratch, file.path(), load_options)
+    :load(file, csv_options) => load(folder, scratch, file.path(), csv_options)
     :remove(ids) => Console.print("removed {store.remove(folder, ids)}")
     :list(filter) => list(folder, filter)
     :worst(worst_options, filter) => worst(folder, scratch, worst_options, filter)
-    :quote(file, terms, reading, filter) =>
-      quote_offer(folder, scratch, file.path(), reading, terms, filter)
+    :quote(file, terms, csv_options, filter) =>
+      quote_offer(folder, scratch, file.path(), csv_options, terms, filter)
   }
 }
 

@@ -61,8 +61,8 @@ fn Columns.site_in(self, row: [Text]) -> Site {
   }
 }
 
-// What a file's header says. Without a `kind` column, each of its sites has an empty kind.
-pub data Header { has_kinds: Bool }
+// Whether a file had the optional `kind` column. Without it, each of its sites has an empty kind.
+pub data FoundColumns { has_kinds: Bool }
 
 // Visits the site in each row, and stops at the first row that's invalid. A row is one line unless
 // `multiline` is set, since two stray quotes would make one valid cell of the rows between them.
@@ -71,7 +71,7 @@ pub fn read<E>(
   max_row_bytes: Size,
   multiline: Bool,
   visit: fn(Site) fails E,
-) -> Header {
+) -> FoundColumns {
   // Unknown columns may share a name. `Columns.of` refuses a known one that's repeated.
   header_rules = csv.HeaderRules { duplicate_names: :first }
   max_cells = max_row_bytes / 8  // Even an empty cell takes dozens of bytes of memory.
@@ -102,7 +102,7 @@ pub fn read<E>(
 
   if rows.end() is :invalid(kind) { fail BadInput.syntax(rows.error_line(), kind) }
   named = columns else fail BadInput.row(1, :no_header)
-  Header { has_kinds: named.kind is not none }
+  FoundColumns { has_kinds: named.kind is not none }
 }
 
 fn next_line(edit lines: streams.LineReader, edit input: io.Reader) -> Bool {
@@ -111,6 +111,7 @@ fn next_line(edit lines: streams.LineReader, edit input: io.Reader) -> Bool {
   }
 }
 
+// The first line of the CSV that `row_of` writes.
 pub const header = "id,x,y,value,kind\n"
 
 pub fn row_of(site: Site) -> Text {

@@ -31,7 +31,7 @@ fn answer_with(rows: [Listed]) -> Answer {
   sites = site_file.open(".") else panic("it was saved")
   shape = Shape { width: 2, height: 0 }
   filter = Filter { min_value: none, max_value: none, within: none }
-  query = Query { filter, shape, cap: none, placements: 2, lists_sites: true }
+  query = WorstQuery { filter, shape, cap: none, placements: 2, lists_sites: true }
   Answer { ..query.run(sites, spilling()), listing: spool_of(spilling(), rows) }
 }
 

@@ -1,4 +1,4 @@
-// Runs a search over the stored sites, and lists the sites within each placement that it finds.
+// Answers `worst`: searches the stored sites, and lists the sites within each placement found.
 import ./coverage { capped, covers, is_right_answer }
 import ./filter { Filter, points_passing }
 import ./geometry { Point, Shape, Value }
@@ -9,7 +9,13 @@ import ./site_file { SiteFile }
 import ./sorter { Sortable, Sorter }
 import ./spool { Record, Scratch, Spool, reads_back }
 
-pub data Query { filter: Filter, shape: Shape, cap: Value?, placements: Int, lists_sites: Bool }
+pub data WorstQuery {
+  filter: Filter,
+  shape: Shape,
+  cap: Value?,
+  placements: Int,
+  lists_sites: Bool,
+}
 
 pub type Answer {
   pub readonly findings: List<Finding>,
@@ -43,11 +49,11 @@ fn note_site(edit stored: ProofOnly<List<Site>>, site: Site) {
 }
 
 // What a site adds to a total. The filter goes by its full value.
-fn Query.counted_value(self, site: Site) -> Value { min(site.value, @cap else site.value) }
+fn WorstQuery.counted_value(self, site: Site) -> Value { min(site.value, @cap else site.value) }
 
 // What the insurer would be left to pay, if all the sites were lost in the rectangle at this
 // corner.
-spec fn Query.loss_at(self, sites: [Site], right: Int, top: Int) -> Int {
+spec fn WorstQuery.loss_at(self, sites: [Site], right: Int, top: Int) -> Int {
   sites.sum(site => {
     is_lost = @filter.is_passed_by(site) and covers(@shape, right, top, site.point())
     reinsured = if @cap is some(most) { max(site.value - most, 0) } else { 0 }
@@ -56,7 +62,7 @@ spec fn Query.loss_at(self, sites: [Site], right: Int, top: Int) -> Int {
 }
 
 // Reads the store twice: once for the search, and once to list the sites.
-pub fn Query.run(self, sites: SiteFile, scratch: Scratch) -> Answer {
+pub fn WorstQuery.run(self, sites: SiteFile, scratch: Scratch) -> Answer {
   // The placements are the true maxima among the stored sites that pass the filter, for any budget.
   claim if succeeds and reads_back() {
     points = capped(points_passing(@filter, result.stored), @cap)
