@@ -13,6 +13,10 @@ pub spec fn is_in(point: Point, area: Area) -> Bool {
   area.left <= point.x <= area.right and area.bottom <= point.y <= area.top
 }
 
+pub spec fn only_in(points: [Point], area: Area) -> [Point] {
+  points.filter(point => is_in(point, area))
+}
+
 pub spec fn covers(shape: Shape, right: Int, top: Int, point: Point) -> Bool {
   right - shape.width <= point.x <= right and top - shape.height <= point.y <= top
 }
@@ -55,6 +59,11 @@ pub spec fn is_best(placement: Placement, points: [Point], shape: Shape) -> Bool
 
 pub spec fn have_no_value(points: [Point]) -> Bool {
   every point in points { point.value == 0 }
+}
+
+// It's the best placement, or none if there's no value to cover.
+pub spec fn is_best_of(best: Placement?, points: [Point], shape: Shape) -> Bool {
+  if best is some(placement) { is_best(placement, points, shape) } else { have_no_value(points) }
 }
 
 // The points that none of the placements covers.

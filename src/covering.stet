@@ -4,7 +4,9 @@
 // placement over just those points either covers the spot, or can slide there and keep its total.
 part proofs/covering
 
-import ./coverage { covers, have_no_value, is_beaten_at, is_best, is_worst_covering, value_covered }
+import ./coverage {
+  covers, is_beaten_at, is_best, is_best_of, is_worst_covering, only_in, value_covered,
+}
 import ./geometry { Area, Coordinate, Placement, Point, Shape }
 import ./spool { Scratch, Spool, reads_back }
 import ./sweep { Sweep }

@@ -7,7 +7,7 @@ part group_rows, proofs/groups
 
 import ./chart { Chart, Patch }
 import ./chart_choice { patch_to_chart }
-import ./coverage { count_covered, covers, is_in, is_worst_covering, value_covered }
+import ./coverage { count_covered, covers, is_in, is_worst_covering, only_in, value_covered }
 import ./covering { worst_covering }
 import ./geometry { Area, Placement, Point, Shape }
 import ./quote_row { Row, are_rows_of }
@@ -43,7 +43,7 @@ pub fn rows_for(scratch: Scratch, shape: Shape, take whole: Group) -> Spool<Row>
 
     invariant if reads_back() {
       every site: Site {
-        times_in(rows.records, site) + times_waiting(pending, site) == proposed.count_of(site)
+        times_in_rows(rows.records, site) + times_waiting(pending, site) == proposed.count_of(site)
       }
     }
 

@@ -127,7 +127,7 @@ pub fn merge_levels(scratch: Scratch, first_columns: [Int], saved: [Spool<Level>
     invariant identical(merge.spools, saved) and taken == merge.taken
     invariant if reads_back() { merge.is_valid() }
     invariant if reads_back() { is_latest(tree.stretches(), first_columns, saved, taken) }
-    invariant if is_sound { are_reached(saved, taken, latest.top, latest.top) }
+    invariant if is_sound { are_taken_up_to(saved, taken, latest.top, latest.top) }
     invariant if is_sound { history.is_valid() }
     invariant if is_sound { history.joins_below(first_columns, saved, latest.top) }
 

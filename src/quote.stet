@@ -63,7 +63,7 @@ fn Selection.add(edit self, site: Site) {
 pub fn Quote.run(self, sites: SiteFile, offer: Batch, scratch: Scratch) -> Report {
   claim if succeeds and reads_back() {
     @is_answered_by(result, offer.sites.records)
-      and is_highest(result.highest_total, result.rows.records)
+      and is_highest_total(result.highest_total, result.rows.records)
   }
 
   store.refuse_unknown_kinds(sites, @filter.kinds, offer) catch store.Refusal(refusal) {
@@ -159,18 +159,18 @@ proof fn rows_show_safety(quote: Quote, report: Report, offered: [Site], limit: 
   }
 }
 
-spec fn is_highest(total: Value, rows: [Row]) -> Bool {
+spec fn is_highest_total(total: Value, rows: [Row]) -> Bool {
   (every row in rows { row.placement.total <= total })
     and (total == 0 or any row in rows { row.placement.total == total })
 }
 
 // Reading the rows here also finds a damaged scratch file before part of a report is printed.
 fn highest_total_in(rows: Spool<Row>) -> Value {
-  claim if succeeds and reads_back() { is_highest(result, rows.records) }
+  claim if succeeds and reads_back() { is_highest_total(result, rows.records) }
 
   var highest: Value = 0
   for row in rows.reader() {
-    invariant if reads_back() { is_highest(highest, rows.records[.._rest.done()]) }
+    invariant if reads_back() { is_highest_total(highest, rows.records[.._rest.done()]) }
 
     highest = max(highest, row.placement.total)
   }

@@ -2,7 +2,7 @@
 part proofs/search
 
 import ./coverage {
-  are_best_in_turn, covers, is_beaten_at, is_best, is_reached, is_right_answer, left_over,
+  are_best_in_turn, covers, is_beaten_at, is_best, is_in, is_reached, is_right_answer, left_over,
   value_covered,
 }
 import ./geometry { Area, Placement, Point, Shape }

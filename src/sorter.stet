@@ -39,7 +39,7 @@ pub type Sorter<T> {
 // This holds for as long as the spools read back.
 pub spec fn Sorter.is_valid<T: Sortable>(self) -> Bool {
   are_in_order(@runs) and every record: T {
-    times_in(@runs, record) + @batch.count_of(record) == @records.count_of(record)
+    times_in_runs(@runs, record) + @batch.count_of(record) == @records.count_of(record)
   }
 }
 
@@ -108,8 +108,9 @@ fn Sorter.merge_newest_runs<T: Sortable>(edit self) {
 
 fn merged<T: Sortable>(scratch: Scratch, take runs: List<Spool<T>>) -> Spool<T> {
   claim if succeeds and reads_back() and are_in_order(runs) {
-    is_in_order(result.records)
-      and every record: T { result.records.count_of(record) == times_in(runs, record) }
+    is_in_order(result.records) and every record: T {
+      result.records.count_of(record) == times_in_runs(runs, record)
+    }
   }
 
   // Long records make long blocks, and then fewer runs fit in memory side by side.

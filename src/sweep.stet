@@ -9,7 +9,7 @@
 // one, so the running total carries it across every border in between.
 part proofs/borders, proofs/divide, proofs/strip, proofs/sweep_terms, proofs/whole_map
 
-import ./coverage { have_no_value, is_best, value_covered }
+import ./coverage { have_no_value, is_best_of, value_covered }
 import ./geometry { Placement, Point, Shape }
 import ./history { History, Level, are_rising, is_merger_of, merge_levels, row_at, summary_at }
 import ./peaks { Summary, Tree, describes, peak_in }
@@ -55,11 +55,7 @@ pub fn Sweep.add(edit self, point: Point) {
 pub fn Sweep.best(take self) -> Placement? {
   spec added = (old self).added()
   claim if succeeds and reads_back() and (old self).is_valid() {
-    if result is some(placement) {
-      is_best(placement, added, old @shape)
-    } else {
-      have_no_value(added)
-    }
+    is_best_of(result, added, old @shape)
   }
 
   Sweep { scratch, shape, xs, points } = take self
@@ -77,9 +73,7 @@ fn best_in(
 ) -> Placement? {
   spec span = (old whole_map).span(shape)
   spec is_valid = span.is_whole_map() and is_permutation(span.points, added)
-  claim if succeeds and reads_back() and is_valid {
-    if result is some(placement) { is_best(placement, added, shape) } else { have_no_value(added) }
-  }
+  claim if succeeds and reads_back() and is_valid { is_best_of(result, added, shape) }
 
   levels = levels_of(scratch, shape, whole_map)
   highest = highest_of(levels)
@@ -90,13 +84,13 @@ fn best_in(
 
 fn highest_of(levels: Spool<Level>) -> Level? {
   claim if succeeds and reads_back() and are_rising(levels.records) {
-    is_highest(result, levels.records)
+    is_highest_level(result, levels.records)
   }
 
   var highest: Level? = none
   for level in levels.reader() {
     invariant if reads_back() and are_rising(levels.records) {
-      is_highest(highest, levels.records[.._rest.done()])
+      is_highest_level(highest, levels.records[.._rest.done()])
     }
 
     if level.summary.peak > (highest?.summary.peak else 0) { highest = level }

@@ -3,13 +3,7 @@
 part of covering
 
 spec fn raised(points: [Point], area: Area, floor: Coordinate) -> [Point] {
-  points
-    .filter(point => area.left <= point.x <= area.right and area.bottom <= point.y <= area.top)
-    .map(point => Point { ..point, y: max(point.y, floor) })
-}
-
-spec fn is_best_of(best: Placement?, points: [Point], shape: Shape) -> Bool {
-  if best is some(placement) { is_best(placement, points, shape) } else { have_no_value(points) }
+  only_in(points, area).map(point => Point { ..point, y: max(point.y, floor) })
 }
 
 spec fn in_reach(points: [Point], shape: Shape, spot: Point) -> [Point] {

@@ -6,10 +6,6 @@ spec fn are_all_in(sites: [Site], extent: Area?) -> Bool {
   every site in sites { is_in(site.point(), area) }
 }
 
-spec fn only_in(points: [Point], area: Area) -> [Point] {
-  points.filter(point => area.left <= point.x <= area.right and area.bottom <= point.y <= area.top)
-}
-
 // No position that covers the site can tell the two lists apart.
 spec fn look_alike_from(site: Site, near: [Point], all: [Point], shape: Shape) -> Bool {
   every right: Int {
@@ -38,7 +34,7 @@ proof fn reach_is_enough(sites: [Site], points: [Point], shape: Shape, reach: Ar
   claim every site in sites { look_alike_from(site, only_in(points, reach), points, shape) }
 }
 
-spec fn times_in(rows: [Row], site: Site) -> Int { rows.count(row => row.site == site) }
+spec fn times_in_rows(rows: [Row], site: Site) -> Int { rows.count(row => row.site == site) }
 
 spec fn times_waiting(pending: [Group], site: Site) -> Int {
   pending.sum(group => group.proposed.records.count_of(site))
@@ -47,7 +43,7 @@ spec fn times_waiting(pending: [Group], site: Site) -> Int {
 // There's one more row for each of the sites, which is right for the group's own points.
 spec fn Group.adds_rows(self, before: [Row], after: [Row], sites: [Site], shape: Shape) -> Bool {
   (every site: Site {
-    times_in(after, site) == times_in(before, site) + sites.count_of(site)
+    times_in_rows(after, site) == times_in_rows(before, site) + sites.count_of(site)
   })
     and every row in after {
       before.has(row)

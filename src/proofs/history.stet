@@ -1,7 +1,7 @@
 part of history
 
 // The first `count` levels are at or below the height `since`, and no other is below `until`.
-spec fn is_reached(levels: [Level], count: Int, since: Int, until: Int) -> Bool {
+spec fn is_taken_up_to(levels: [Level], count: Int, since: Int, until: Int) -> Bool {
   0 <= count <= levels.size and every index, level in levels {
     if index < count { level.top <= since } else { level.top >= until }
   }
@@ -11,13 +11,13 @@ spec fn summary_after(levels: [Level], empty: Summary, count: Int) -> Summary {
   if 0 < count <= levels.size { levels[count - 1].summary } else { empty }
 }
 
-proof fn last_reached_holds(levels: [Level], empty: Summary, count: Int, top: Int) {
-  require is_reached(levels, count, top, top + 1)
+proof fn last_taken_holds(levels: [Level], empty: Summary, count: Int, top: Int) {
+  require is_taken_up_to(levels, count, top, top + 1)
   claim summary_at(levels, empty, top) == summary_after(levels, empty, count)
   decreases levels.size
 
   if count < levels.size {
-    last_reached_holds(levels[..levels.size - 1], empty, count, top)
+    last_taken_holds(levels[..levels.size - 1], empty, count, top)
   }
 }
 
@@ -40,9 +40,9 @@ spec fn is_latest(
     }
 }
 
-spec fn are_reached(saved: [Spool<Level>], taken: [Size], since: Int, until: Int) -> Bool {
+spec fn are_taken_up_to(saved: [Spool<Level>], taken: [Size], since: Int, until: Int) -> Bool {
   taken.size == saved.size
-    and every index, levels in saved { is_reached(levels.records, taken[index], since, until) }
+    and every index, levels in saved { is_taken_up_to(levels.records, taken[index], since, until) }
 }
 
 spec fn History.joins_below(self, first_columns: [Int], saved: [Spool<Level>], limit: Int) -> Bool {
@@ -60,7 +60,7 @@ proof fn row_lasts(
   until: Int,
 ) {
   require is_latest(row, first_columns, saved, taken),
-    are_reached(saved, taken, history.latest.top, until)
+    are_taken_up_to(saved, taken, history.latest.top, until)
   require joins(history.latest.summary, row),
     history.joins_below(first_columns, saved, history.latest.top)
   claim history.joins_below(first_columns, saved, until)
@@ -69,7 +69,7 @@ proof fn row_lasts(
     if history.latest.top <= top < until { row_at(first_columns, saved, top) == row }
   } by {
     prove every index, stretch in row { row_at(first_columns, saved, top)[index] == stretch } by {
-      last_reached_holds(
+      last_taken_holds(
         saved[index].records,
         Summary.of_column(first_columns[index], 0),
         taken[index],

@@ -30,9 +30,7 @@ proof fn best_of_chosen(
 spec fn with_value(points: [Point]) -> [Point] { points.filter(point => point.value > 0) }
 
 spec fn outside(points: [Point], area: Area) -> [Point] {
-  points.filter(
-    point => not (area.left <= point.x <= area.right and area.bottom <= point.y <= area.top)
-  )
+  points.filter(point => not is_in(point, area))
 }
 
 proof fn zeros_can_go_first(points: [Point], area: Area) {

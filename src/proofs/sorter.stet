@@ -4,7 +4,7 @@ spec fn are_in_order<T: Sortable>(runs: [Spool<T>]) -> Bool {
   every run in runs { is_in_order(run.records) }
 }
 
-spec fn times_in<T>(runs: [Spool<T>], record: T) -> Int {
+spec fn times_in_runs<T>(runs: [Spool<T>], record: T) -> Int {
   runs.sum(run => run.records.count_of(record))
 }
 
@@ -80,5 +80,5 @@ proof fn output_ends<T: Sortable>(output: [T], runs: [Spool<T>], taken: [Size]) 
   require taken.size == runs.size, is_output_of(output, runs, taken)
   require every source, count in taken { count == runs[source].size }
   claim is_in_order(output)
-  claim every record: T { output.count_of(record) == times_in(runs, record) }
+  claim every record: T { output.count_of(record) == times_in_runs(runs, record) }
 }

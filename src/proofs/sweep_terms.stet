@@ -2,7 +2,7 @@
 part of sweep
 
 // It's the lowest of the levels with the highest peak, or none if no peak is above 0.
-spec fn is_highest(highest: Level?, levels: [Level]) -> Bool {
+spec fn is_highest_level(highest: Level?, levels: [Level]) -> Bool {
   best = highest else return levels.all(level => level.summary.peak <= 0)
   best.summary.peak > 0 and levels.has(best) and every level in levels {
     level.summary.peak < best.summary.peak

@@ -56,7 +56,7 @@ proof fn highest_peak_is_best(
   spec total = value_covered(points, span.shape, right, top)
 
   require span.is_whole_map(), is_permutation(span.points, points)
-  require span.has_levels(levels), is_highest(highest, levels)
+  require span.has_levels(levels), is_highest_level(highest, levels)
   require Int.min_value() <= top <= Int.max_value()
 
   claim if highest is none { total == 0 }
@@ -73,7 +73,7 @@ proof fn highest_peak_is_best(
 
 proof fn highest_gives_answer(span: Span, points: [Point], levels: [Level], highest: Level?) {
   require span.is_whole_map(), is_permutation(span.points, points)
-  require span.has_levels(levels), is_highest(highest, levels)
+  require span.has_levels(levels), is_highest_level(highest, levels)
   claim if highest is none { have_no_value(points) } by {
     prove every point in points { point.value == 0 } by {
       highest_peak_is_best(span, points, levels, highest, point.x, point.y)
