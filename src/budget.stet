@@ -13,6 +13,7 @@ pub data Budget {
   strip_columns: Positive,    // How many columns are swept at once.
   grid_side: grid.Side,       // The most regions that the grid has each way.
   chart_positions: Positive,  // The most that a chart has.
+  row_bytes: Size,            // The longest row of CSV that a load accepts.
 }
 
 pub fn Budget.of(memory: Memory) -> Budget {
@@ -23,15 +24,14 @@ pub fn Budget.of(memory: Memory) -> Budget {
     strip_columns: min(memory / 256, 16 * 1024),  // A wider strip's tree outgrows the CPU's cache.
     grid_side: min((memory / 64).isqrt(), 2048),  // Each placement visits every region.
     chart_positions: memory / 24,                 // Each takes up to 12 bytes.
+
+    // A dozen copies of long rows may be held at once, so each gets a sixteenth of the memory.
+    row_bytes: (memory / 16).clamp(128 * 1024, Size.largest()),
   }
 }
 
 // What the blocks of a merge may add up to. A block runs over by its last record.
 pub fn Budget.merge_bytes(self) -> Int { 2 * @fan_out * @block_bytes }
-
-// The longest row that a load accepts. It's a sixteenth of the memory, since a dozen copies of long
-// rows may be held at once.
-pub fn Budget.row_bytes(self) -> Size { (@sort_bytes / 2).clamp(128 * 1024, Size.largest()) }
 
 // Each row and each column also has lists of its own, which take as much as a few positions.
 pub fn Budget.has_room_for_chart(self, columns: Int, rows: Int) -> Bool {

@@ -27,7 +27,7 @@ fn Axis.band_of(self, position: Int) -> Size {
   if position < @start { 0 } else { min((position - @start) / @band_width, @bands - 1) }
 }
 
-// Where the regions are: `side` of them each way, spread over an area.
+// Where the regions are: as many across as up, spread over an area.
 pub type Layout { pub readonly shape: Shape, across: Axis, up: Axis } where across.bands == up.bands
 
 pub fn Layout.new(shape: Shape, extent: Area, side: Side) -> Layout {
@@ -38,9 +38,12 @@ pub fn Layout.new(shape: Shape, extent: Area, side: Side) -> Layout {
   }
 }
 
+// How many regions there are each way.
+fn Layout.side(self) -> Side { @across.bands }
+
 // The regions from which the rectangle can cover the point.
 pub fn Layout.reach(self, point: Point) -> Cells {
-  claim result.fits(@across.bands, @across.bands)
+  claim result.fits(@side(), @side())
   claim every right: Int {
     every top: Int {
       if covers(@shape, right, top, point) {
@@ -64,7 +67,7 @@ pub type Grid {
   tally: Tally,
   pub readonly points: ProofOnly<List<Point>> = proof_only([]),
 }
-  claim @tally.width == @layout.across.bands and @tally.height == @layout.across.bands
+  claim @tally.width == @layout.side() and @tally.height == @layout.side()
   claim every right: Int {
     every top: Int {
       value_covered(@points, @layout.shape, right, top)
@@ -75,7 +78,7 @@ pub type Grid {
 pub fn Grid.new(layout: Layout) -> Grid {
   claim result.layout == layout and result.points.size == 0
 
-  Grid { layout, tally: Tally(layout.across.bands, layout.across.bands) }
+  Grid { layout, tally: Tally(layout.side(), layout.side()) }
 }
 
 pub fn Grid.add(edit self, point: Point) {
@@ -107,8 +110,8 @@ pub fn Grid.bounds(take self) -> Bounds {
 // The column and the row of a region with the highest bound.
 pub fn Bounds.most_promising(self) -> (Int, Int) {
   var best_column = 0, best_row = 0
-  for row in 0..@layout.up.bands {
-    for column in 0..@layout.across.bands {
+  for row in 0..@layout.side() {
+    for column in 0..@layout.side() {
       if @totals[row][column] > @totals[best_row][best_column] {
         (best_column, best_row) = (column, row)
       }
@@ -120,7 +123,7 @@ pub fn Bounds.most_promising(self) -> (Int, Int) {
 
 // The regions that haven't been dismissed.
 pub type Shortlist { pub readonly layout: Layout, regions: Marks }
-  claim @regions.side == @layout.across.bands
+  claim @regions.side == @layout.side()
 
 pub spec fn Shortlist.has_corner(self, right: Int, top: Int) -> Bool {
   @regions.has(@layout.across.band_at(right), @layout.up.band_at(top))
@@ -140,7 +143,7 @@ pub fn Bounds.shortlist(self, best_found: Int) -> Shortlist {
     }
   }
 
-  Shortlist { layout: @layout, regions: Marks.at_least(@totals, @layout.across.bands, best_found) }
+  Shortlist { layout: @layout, regions: Marks.at_least(@totals, @layout.side(), best_found) }
 }
 
 // Whether a placement in one of these regions can cover the point.
@@ -156,6 +159,6 @@ pub fn Shortlist.needs(self, point: Point) -> Bool {
 }
 
 pub fn Shortlist.region_count(self) -> Int {
-  side = @layout.across.bands
+  side = @layout.side()
   @regions.count_in(Cells { left: 0, bottom: 0, right: side, top: side })
 }

@@ -104,7 +104,7 @@ MemoryOption is Shown, FromText {
 
 fn read_batch(take input: io.Reader, scratch: Scratch, csv_options: CsvOptions) -> store.Batch {
   var incoming = Sorter<Site>(scratch)
-  row_bytes = scratch.budget.row_bytes()
+  row_bytes = scratch.budget.row_bytes
   columns = site_csv.read(input, row_bytes, csv_options.multiline, next => incoming.push(next))
   store.Batch(incoming, columns.has_kinds)
 }

@@ -48,5 +48,7 @@ pub Row is Record {
 pub Row is Sortable {
   fn is_before(self, other: Row) -> Bool { @site.id < other.site.id }
   fn sort_all(edit records: [Row]) { records.sort_by(row => row.site.id[..]) }
-  fn footprint(self) -> Int { 56 + @site.footprint() }
+
+  // Beside its site, a row has seven numbers of 8 bytes: four edges, `total`, `today` and `sites`.
+  fn footprint(self) -> Int { 7 * 8 + @site.footprint() }
 }

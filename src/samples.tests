@@ -10,6 +10,7 @@ pub const roomy = Budget.of(1 << 20)
 
 // With this, even a few records spill, but into few enough files to simulate a failing disk.
 pub const cramped = Budget {
+  ..roomy,
   block_bytes: 64,
   fan_out: 2,
   sort_bytes: 96,
@@ -36,6 +37,7 @@ type FanOut = Int where 2 <= it <= 4
 
 pub fn TinyBudget.budget(self) -> Budget {
   Budget {
+    ..roomy,
     block_bytes: @block_bytes,
     fan_out: @fan_out,
     sort_bytes: @sort_bytes,

@@ -20,8 +20,16 @@ pub Site is Record {
   }
 }
 
+// Three numbers take 8 bytes each, and two texts take 24 each, apart from their characters.
+const field_bytes = 3 * 8 + 2 * 24
+
+// An allowance for what the allocator adds to a text's characters, as it rounds their size up.
+const text_overhead_bytes = 20
+
 pub Site is Sortable {
   fn is_before(self, other: Site) -> Bool { @id < other.id }
   fn sort_all(edit records: [Site]) { records.sort_by(site => site.id[..]) }
-  fn footprint(self) -> Int { 112 + @id.size + @kind.size }
+  fn footprint(self) -> Int {
+    field_bytes + 2 * text_overhead_bytes + @id.size + @kind.size
+  }
 }
