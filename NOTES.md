@@ -68,8 +68,8 @@ None.
   unchecked sites comes before that line, and after an accepted offer's `added` and `replaced`.
 
 ### Commands that run at once
-- Changes wait their turn. A search doesn't wait, and sees the store as it was when it began. If
-  another program overwrites the store's file meanwhile, the search reports it as damaged.
+- A search doesn't wait for a change, and sees the store as it was when it began. If another
+  program overwrites the store's file meanwhile, the search reports it as damaged.
 - A change is refused for a replaced store even if the store that it read is still somewhere, or
   it's an offer that was over the limit there. One that's only waiting for its turn goes on with the
   new store.

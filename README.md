@@ -1,11 +1,14 @@
 # crowded
 
-Keeps insured sites in a store on disk, and finds where an upright rectangle of a given size would
-cover the most value. It lists the sites there, and goes on to further placements among those left
-over. It also checks proposed sites against a limit before you take them on. The sites needn't fit
-in memory.
+`crowded` tells a property insurer the most insured value that could lie within one area of a given
+size. It keeps your sites in a *store*, which is a folder on disk, so they needn't fit in memory. It
+finds the *worst placement*, which is where an upright rectangle of your size would cover the most
+value, and lists the sites there. It can also check proposed sites against a limit before you take
+them on.
 
-## Using it
+## Finding the worst placement
+
+Build the program, and load some sites into a new store, tmp/db:
 
     stet build -o tmp/crowded
 
@@ -17,9 +20,11 @@ in memory.
     mill,20,10,100,shop
     END
 
+Then ask for the two worst placements of a rectangle that's 10 by 10:
+
     tmp/crowded tmp/db worst --width 10 --height 10 -n 2
 
-The last command prints:
+That prints:
 
     placement 1: total 600, sites 3, x 10 to 20, y 4 to 14
     id,x,y,value,kind
@@ -31,42 +36,49 @@ The last command prints:
     id,x,y,value,kind
     barn,90,80,450,farm
 
+Coordinates and sizes are whole numbers in one unit, such as metres, and values are whole currency
+units. A site on the rectangle's edge is inside it. Each further placement counts only the sites
+that the earlier ones left over.
+
+## The commands
+
 | After `crowded STORE` | What it does |
 |-|-|
-| `load FILE` | Adds the sites in a CSV file, or `-` for standard input. A site replaces any stored one with its id. |
-| `remove ID...` | Removes sites. |
-| `list` | Prints the sites as CSV, sorted by id. |
-| `worst --width W --height H` | Finds the worst placement. `-n N` asks for N placements, `--summary` leaves out their sites, `--cap C` counts each site for at most C, and `--explain` says how much the grid ruled out. |
-| `quote FILE --width W --height H` | Finds the worst placement that would cover each site in FILE. `--limit L` checks their totals, and `--accept` then loads FILE if none is over. |
+| `load FILE` | It adds the sites in a CSV file, or in standard input if FILE is `-`. A site replaces any stored one with its id. |
+| `remove ID...` | It removes the sites with those ids. |
+| `list` | It prints the sites as CSV, sorted by id. |
+| `worst --width W --height H` | It finds the worst placement. `-n N` asks for N placements, `--summary` leaves out their sites, and `--explain` says how much of the map the search could skip. |
+| `quote FILE --width W --height H` | It finds the worst placement that would cover each of the proposed sites in FILE. |
 
-- Coordinates and sizes are whole numbers in one unit, such as metres. Values are whole currency
-  units. A site on the rectangle's edge is inside it.
-- A row of the CSV is one line, so `load` refuses a quoted cell that runs on past the end of its
-  line. If your cells really take several lines, use `load --multiline FILE`. **Ditto marks can lose
-  rows under that option,** without a warning: two `"` marks make one cell of everything between
-  them. So compare the count that it prints with the number of sites that you expect. If an id or a
-  kind has a line break, what `list` prints needs `--multiline` to load again.
-- The `kind` column is optional, but `load` and `quote` refuse a file without one if it would
-  replace a stored site that has a kind. To clear a site's kind, leave its cell in that column
-  empty.
-- `list`, `worst` and `quote` take the filters `--kind KIND` (which can be repeated),
-  `--min-value N`, `--max-value N` and `--within LEFT,BOTTOM,RIGHT,TOP`. They refuse a kind that no
-  site has in the store, or in a quote's FILE, whatever the other filters say. `--kind ''` asks for
-  the sites that have no kind.
-- `--memory SIZE` (64M by default) is roughly how much to work in, on top of a few megabytes. The
-  rest spills into the store's folder, or into `--scratch FOLDER`. A row of the CSV has to fit in a
-  sixteenth of it, or in 128K.
-- If you move a link to the store, start the store afresh or restore a backup during a change, the
-  change is refused, and says that the store was replaced. **One instant remains,** between its last
-  check and the rename that saves it. A `sites` file that you move or copy into the store's folder
-  just then is lost. To rule that out, take a turn: `flock STORE mv backup/sites STORE/sites`.
-- It exits with 1 if the data or a kind is refused or there's no store, 2 for a wrong option, a file
-  that can't be read or written or a store that was replaced, 3 for a damaged file, and 4 for an
-  offer that's over the limit. None of those has changed any store's sites. **101 means
-  that a change may have been made:** the disk failed as it was put in place, or its message or
-  report couldn't be printed. A panic gives 101 too.
+Every command takes `--memory SIZE`, which is 64M by default. That's roughly how much memory it
+works in, on top of a few megabytes. Whatever doesn't fit goes into scratch files in the store's
+folder, or in the one that you give as `--scratch FOLDER`.
 
-## Capping what each site counts for
+### Loading sites
+
+A file needs the columns `id`, `x`, `y` and `value`. The `kind` column is optional, but a file
+without one is refused, by `quote` too, if it would replace a stored site that has a kind. To clear
+a site's kind, leave its cell in that column empty.
+
+A row has to fit in a sixteenth of the memory, or in 128K if that's more. It also has to be on one
+line, so `load` refuses a quoted cell that runs on past the end of its line. If your cells really
+take several lines, use `load --multiline FILE`. You also need that to load what `list` prints, if
+an id or a kind has a line break.
+
+**With `--multiline`, ditto marks can lose rows without a warning,** since two `"` marks make one
+cell of everything between them. So compare the count that `load` prints with the number of sites
+that you expect.
+
+### Filtering sites
+
+`list`, `worst` and `quote` take the filters `--kind KIND`, `--min-value N`, `--max-value N` and
+`--within LEFT,BOTTOM,RIGHT,TOP`. A site has to pass all that you give. Repeat `--kind` to allow
+several kinds, and use `--kind ''` for the sites that have none.
+
+A kind is refused if no site has it, in the store or in a quote's FILE, whatever the other filters
+say.
+
+### Capping what each site counts for
 
 If reinsurers pay whatever one site loses above a fixed amount, give that amount as `--cap`:
 
@@ -86,9 +98,12 @@ With the store above, that prints:
   rows add up to the total. Don't load those rows back. The store keeps the full values, and `list`
   prints them.
 - `--min-value` and `--max-value` go by a site's full value.
-- Only `worst` takes a cap. It takes about as long as it would on a store of the capped values.
+- Only `worst` takes a cap.
 
-## Quoting an offer
+### Quoting an offer
+
+An *offer* is a file of proposed sites. This checks whether one would put more than 650 in any
+rectangle that covers one of its sites:
 
     tmp/crowded tmp/db quote - --width 10 --height 10 --limit 650 <<'END'
     id,x,y,value,kind
@@ -108,8 +123,8 @@ With the store above, that prints this, and exits with 4 since the inn's area wo
   covers in the book, and `today` is the value in the same rectangle as the store stands. `room` is
   the limit less the total, and is only there with `--limit`.
 - With `--accept`, all of FILE is loaded if no total is more than the limit, and otherwise none of
-  it. Other changes wait meanwhile, so two offers can't both use the same room. Plain `load` checks
-  no limit.
+  it. Other changes wait meanwhile, so two offers can't both use the same room. **Plain `load`
+  checks no limit.**
 - The filters apply to the book and to `today`. **A proposed site that fails them gets no row and
   isn't checked, but `--accept` still loads it.** If there are any, the line
   `left unchecked by the filters: N` on standard error says how many.
@@ -117,12 +132,69 @@ With the store above, that prints this, and exits with 4 since the inn's area wo
   outside the area are left out, even where one rectangle would cover them and a proposed site. To
   count them, widen the area by the rectangle's width and height on each side.
 
-**What makes a quote slow** is many proposed sites that each have many others within a rectangle's
-width and height of them. Each such neighborhood is swept by itself, at a few million sites a
-second. Crowded neighbors share the work instead if the rectangle is small, which means under about
-1,000 units each way with the default memory, or 32 with the least. Shared work goes by the area
-that they're spread over, at about 50,000,000 square units a second. So a larger rectangle, a finer
-unit or less memory can each cost a lot. Against 5,000,000 stored sites:
+### Moving a store or restoring a backup
+
+Commands that change a store take turns, by holding a lock on its folder. If you move a link to the
+store, start the store afresh or restore a backup during a change, the change is refused, and says
+that the store was replaced.
+
+**One instant remains,** between the change's last check and the rename that saves it. A `sites`
+file that you move or copy into the store's folder just then is lost. To rule that out, hold the
+same lock while you restore it, as in `flock STORE mv backup/sites STORE/sites`.
+
+### Exit codes
+
+| Code | What happened |
+|-|-|
+| 0 | The command succeeded. |
+| 1 | The data or a kind was refused, or there's no store. |
+| 2 | An option was wrong, a file couldn't be read or written, or the store was replaced. |
+| 3 | A file is damaged. |
+| 4 | The offer is over the limit. |
+| 101 | The disk failed as a change was put in place, the change's message or report couldn't be printed, or the program panicked. |
+
+A command that exits with 1, 2, 3 or 4 has changed no store's sites. **After 101, a change may have
+been made.**
+
+## How it works
+
+The program finds a placement by a *sweep*, which moves a line up the map and keeps track of the
+best position for the rectangle at each height. `worst` has four stages:
+
+1. It reads the store's one checksummed file, and filters the sites (src/worst_query.stet,
+   src/site_file.stet).
+2. It bounds each region of a coarse grid by the value that a rectangle could reach from it.
+   Sweeping the most promising region gives a total to beat, and regions below that are dismissed
+   (src/grid.stet, src/search.stet).
+3. It divides the rest into strips, sweeps each, and saves how the strip's best position changes
+   with height (src/sweep.stet).
+4. It merges the saved results. A running total carries value across the borders, so a rectangle may
+   span any number of strips (src/history.stet, src/peaks.stet).
+
+A quote halves the proposed sites again and again by where they are, and each half keeps only the
+sites within its reach (src/groups.stet). Once a group is on a single spot, it sweeps those sites
+(src/covering.stet). A small, crowded group may share a *chart* instead, which has the total for
+every position of the rectangle nearby (src/chart_choice.stet, src/chart.stet). A window then slides
+over those totals to find each site's worst (src/survey.stet).
+
+Every change writes the store's file anew, and renames it into place (src/store.stet,
+src/turn.stet).
+
+## How long it takes
+
+With ten million sites and the default memory, a load took 6 s. Each change rewrites the whole
+store, so load sites in batches.
+
+On such a store, one placement took 2 to 8 s where the sites were in towns. It took 14 to 20 s where
+they were spread evenly, which leaves the grid little to dismiss. Each further placement is another
+search. A search with a cap takes about as long as it would on a store of the capped values.
+
+A quote is slow if many proposed sites each have many others within a rectangle's width and height
+of them. Each such neighborhood is swept by itself, at a few million sites a second. Crowded
+neighbors share a chart instead if the rectangle is small, which means under about 1,000 units each
+way with the default memory, or 32 with the least. Charts take time by the area that the sites are
+spread over, at about 50,000,000 square units a second. So a larger rectangle, a finer unit or less
+memory can each cost a lot. These quotes were against 5,000,000 stored sites:
 
 | Offer | Rectangle | Time |
 |-|-|-|
@@ -133,7 +205,7 @@ unit or less memory can each cost a lot. Against 5,000,000 stored sites:
 | 1,000,000 sites, in 40 dense towns | 400 by 400 | 18 s |
 | Any | The whole map | 2.5 s for each site |
 
-Against an empty store:
+These were against an empty store:
 
 | Offer | Rectangle | Time |
 |-|-|-|
@@ -143,28 +215,6 @@ Against an empty store:
 | The same | 1,600 by 1,600 | Minutes, unless you raise `--memory` |
 | 1,000,000 sites, scattered over 20,000 by 20,000 | 800 by 800 | 14 s |
 | The same, over 40,000 by 40,000 | 800 by 800 | 37 s |
-
-## How it works
-
-1. **Filter** the store's one checksummed file (src/worst_query.stet, src/site_file.stet).
-2. **Bound** each region of a coarse grid by the value that a rectangle could reach from it. Sweeping
-   the most promising region gives a total to beat, and regions below that are dismissed
-   (src/grid.stet, src/search.stet).
-3. **Divide** the rest into strips, sweep each, and save how its best position changes with height
-   (src/sweep.stet).
-4. **Merge** the saved results. A running total carries value across the borders, so a rectangle may
-   span any number of strips (src/history.stet, src/peaks.stet).
-
-A quote halves the proposed sites again and again by where they are, and each half keeps only the
-sites within its reach (src/groups.stet). At a single spot, it runs the same sweep over those
-(src/covering.stet). In a small, crowded area, it adds up every position once for all the proposed
-sites there (src/chart.stet), and slides a window over those totals to find each site's worst
-(src/survey.stet).
-
-With ten million sites and the default memory, a load took 6 s. One placement took 2 to 8 s where
-the sites were in towns, and 14 to 20 s where they were spread evenly, which leaves the grid little
-to dismiss. Each further placement is another search, and each change rewrites the store's file, so
-load sites in batches.
 
 ## What's proved, and what isn't
 
@@ -190,7 +240,8 @@ The proofs hold for any sites and any memory, within these limits:
 - It never saves the store, with or without a cap. That the store's file stays the same, byte for
   byte, is only tested.
 
-The main claims are on `WorstQuery.run` in src/worst_query.stet, and src/coverage.stet defines their terms.
+The main claims are on `WorstQuery.run` in src/worst_query.stet, and src/coverage.stet defines their
+terms.
 
 **Proved of `quote`:**
 - Each proposed site that passes the filters has just one row, and there are no other rows. The
@@ -218,30 +269,37 @@ very store that results. The claims are on `Quote.run` and `Quote.accept` in src
   in order of id. A placement's rows have to give the total and the number of sites in its heading.
 
 **Only tested:**
-- That scratch files and the store read back what was written, and that damage to them is reported.
-- Reading the options and the CSV, replacing and removing sites by id, and writing the report's
-  text. Whole reports are compared with independent references on small generated maps, on a thin
-  map of 300,000 sites, and on 80,000 that are spread both ways: in towns, with a far outlier, and
-  evenly. Reports with a cap are compared on the small maps and the thin one.
-- A quote's text and messages, the order of its rows, `room` and its exit code. Whole quotes, and
-  the stores that they leave, are compared with a model on small generated maps. Some rows are
-  compared with an independent reference, for an offer of 2,000 sites and for 1,000 against
+- Scratch files and the store read back what was written, and damage to them is reported.
+- The options and the CSV are read correctly, sites are replaced and removed by id, and the report's
+  text is right. Whole reports are compared with independent references on small generated maps, on
+  a thin map of 300,000 sites, and on 80,000 that are spread both ways: in towns, with a far
+  outlier, and evenly. Reports with a cap are compared on the small maps and the thin one.
+- A quote's text and messages, the order of its rows, `room` and its exit code are right. Whole
+  quotes, and the stores that they leave, are compared with a model on small generated maps. Some
+  rows are compared with an independent reference, for an offer of 2,000 sites and for 1,000 against
   5,000,000.
-- That large, crowded offers take seconds, in several layouts and with rectangles of up to 1,000
-  each way.
-- That of two offers that each fit but together don't, only one is accepted.
-- That each line after the header that isn't blank gives one site, if a load without `--multiline`
-  succeeds.
-- That a site loses its kind only to a row that has a `kind` cell.
-- That a kind is refused just if no stored site has it, nor for a quote any proposed one.
-- That each command stays within `--memory` plus 4 MB, measured from 64K to 64M on 400,000 sites.
-  That's also measured on the longest rows that a load accepts, and on broken input whose rows run
-  together. That test is slow/memory.py, which is run by hand, since it takes about a minute. The
-  everyday tests have a short form of it, test/memory.py. Both need GNU time, and the program that
-  `stet build` makes. A development build is about 2 MB larger and can fail them.
-- That the grid dismisses anything.
-- That a change is all or nothing under kills, power cuts, a failing disk and other commands running
-  at once.
-- That a change goes into the store that it read or into none, if that's replaced by hand in any of
-  five ways, before any one of its file operations.
-- That a change's exit code says whether it was made, whichever of its calls the disk fails.
+- Large, crowded offers take seconds, in several layouts and with rectangles of up to 1,000 each
+  way.
+- Of two offers that each fit but together don't, only one is accepted.
+- If a load without `--multiline` succeeds, each line after the header that isn't blank has given
+  one site.
+- A site loses its kind only to a row that has a `kind` cell.
+- A kind is refused just if no stored site has it, nor for a quote any proposed one.
+- Each command stays within `--memory` plus 4 MB. That's measured from 64K to 64M on 400,000 sites,
+  on the longest rows that a load accepts, and on broken input whose rows run together.
+- The grid does dismiss regions.
+- A change is all or nothing under kills, power cuts, a failing disk and other commands running at
+  once.
+- If a store is replaced by hand, in any of five ways and before any one of a change's file
+  operations, the change goes into the store that it read or into none.
+- A change's exit code says whether it was made, whichever of its calls the disk fails.
+
+## Running the checks
+
+`stet prove --thorough` proves the claims, and `stet test --thorough --scripts` runs the tests. A
+module's own tests are beside it in src/. Those that run whole commands are in src/end_to_end/, with
+a file for each subject. The scripts in test/ try the built program on large inputs.
+
+The full test of `--memory` is slow/memory.py, which is run by hand, since it takes about a minute.
+test/memory.py is a short form of it. Both need GNU time, and the program that `stet build` makes. A
+development build is about 2 MB larger and can fail them.
