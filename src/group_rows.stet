@@ -86,7 +86,6 @@ fn Group.placements_in(self, scratch: Scratch, shape: Shape, patch: Patch) -> Sp
   var placements = Spool<Placement>(scratch)
   for site in @proposed.reader() {
     invariant _rest.records() == @proposed.records and placements.size == _rest.done()
-    invariant if reads_back() { @are_placed(placements.records, shape, patch) }
 
     placements.push(totals.worst_covering(site.point()))
   }

@@ -28,6 +28,7 @@ fn first_highests(line: [Int], span: Size) -> List<u16> {
 
   var highests = List.filled(line.size - span, u16(0)), first: Size = 0
   while first < highests.size {
+    // The windows that start before `first` have their answers.
     invariant highests.size == line.size - span and are_found_until(line, highests, span, first)
 
     // All the windows that start from `first` to `middle` include `middle`, so each is a part that

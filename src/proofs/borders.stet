@@ -70,6 +70,7 @@ proof fn stretches_give_summary(
   prove every index, part in parts {
     peak_in(row, index) == span.gain(part.after, top) + row[index].peak
   } by {
+    // Their sums add up to the gain at its border.
     sums_carry_over(span, parts, top, row, index)
   }
 

@@ -69,6 +69,7 @@ proof fn best_slides_across(best: Placement?, spot: Point, points: [Point], shap
 
   covering_positions_agree(points, shape, spot)
   if best is some(found) {
+    // It covers as much once it has slid to the spot, and no position there covers more.
     sliding_loses_nothing(points, shape, spot, found.area.right, found.area.top)
     right = min(max(found.area.right, spot.x), spot.x + shape.width)
     top = min(found.area.top, spot.y + shape.height)
@@ -100,6 +101,7 @@ proof fn best_slides_up(
     prove not is_beaten_at(found, line, shape, right, spot.y)
     prove found.area.top == spot.y and found.area.right <= right
   } else {
+    // With no value in line with the spot, there's none to cover from there.
     prove value_covered(line, shape, across, spot.y) == 0
   }
 }

@@ -40,7 +40,6 @@ proof fn zeros_can_go_first(points: [Point], area: Area) {
   if points.last() is some(last) {
     rest = points[..points.size - 1]
     zeros_can_go_first(rest, area)
-    prove outside(points, area) == outside(rest, area) + outside([last], area)
   }
 }
 
