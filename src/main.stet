@@ -6,7 +6,6 @@ import ./blocks
 import ./budget { Budget }
 import ./filter { Filter }
 import ./geometry { Length, Shape, Value }
-import ./worst_query { WorstQuery }
 import ./quote { Quote }
 import ./site { Site }
 import ./site_csv
@@ -15,6 +14,7 @@ import ./sorter { Sorter }
 import ./spool { Scratch }
 import ./store
 import ./turn { Turn }
+import ./worst_query { WorstQuery }
 
 // Only a real read bears on `reads_back`, which is the condition of the claims about a search.
 claim never uses spool.note_read except [spool.Reader.next]
